@@ -1,0 +1,19 @@
+// How text is measured, and what its characters count as.
+import unicode
+
+// Returns the columns that `text` takes in a fixed-width font. An accent takes none, whether it's
+// stored with its letter or after it, and a Chinese, Japanese or Korean character takes two.
+pub fn width(text: Str) -> Int { unicode.display_width(text) }
+
+// Returns true if printing `text` would leave no mark, as with a no-break or zero-width space.
+pub fn is_invisible(text: Str) -> Bool {
+  text.chars.all(c => c.is_space() or unicode.is_default_ignorable(c))
+}
+
+pub fn is_letter_or_digit(c: Char) -> Bool { unicode.is_letter(c) or unicode.is_digit(c) }
+
+expect width("Zürich") == 6
+expect width("Zu\u{308}rich") == 6
+expect width("東京") == 4
+expect is_invisible("") and is_invisible(" \u{a0}\u{200b}")
+expect not is_invisible(" , ")

@@ -1,0 +1,149 @@
+// The pattern for one line of a label, such as `{street}[, Apt {unit}]`, and its parser.
+import scan
+import unicode
+import ./characters
+
+// A field's name is held as its `unicode.name_key`.
+pub type Piece = field(Text) | fixed(Text) | separator(Text)
+
+// Pieces that are printed together or not at all. A piece outside brackets is a group by itself.
+pub data Group { pieces: List<Piece> }
+
+pub data Pattern { groups: List<Group> }
+
+pub fn Piece.field_name(self) -> Text? {
+  if self is :field(name) { name } else { none }
+}
+
+pub fn Group.fields(self) -> List<Text> { @pieces.filter_map(piece => piece.field_name()) }
+
+pub fn Pattern.fields(self) -> List<Text> { @groups.flat_map(group => group.fields()) }
+
+// A piece or a bracketed group, with the offset at which it starts.
+type Item { at: Size, pieces: List<Piece>, is_bracketed: Bool = false }
+
+fn is_separator(c: Char) -> Bool {
+  c.is_space()
+    or c is ',' | ';' | ':' | '/' | '|' | '&' | '-' | '–' | '—' | '·'
+    or c is '،' | '、' | '，' | '・'
+}
+
+fn is_plain_text(c: Char) -> Bool {
+  not is_separator(c) and c is not '{' | '}' | '[' | ']' | '\\'
+}
+
+// Reads the rest of `input` as a pattern.
+pub fn parse(edit input: scan.Scanner) -> Pattern {
+  start = input.offset()
+  var items = List<Item>()
+  while not input.is_at_end() {
+    at = input.offset()
+    if input.eat("[") {
+      items.push(Item { at, pieces: parse_group(edit input, at), is_bracketed: true })
+    } else {
+      items.push(Item { at, pieces: [parse_piece(edit input)] })
+    }
+  }
+
+  if items.any(item => item.pieces.any(piece => piece is :field(_))) {
+    for index in 0..items.size { check_for_strays(input, items, index) }
+    return Pattern { groups: items.map(item => Group { pieces: item.pieces }) }
+  }
+
+  // With no field to go missing there's nothing to tidy, so the line is printed as it's written.
+  text = items.flat_map(item => item.pieces.map(piece => piece.text())).join("")
+  if characters.is_invisible(text) {
+    fail input.error_at(start, "this line has nothing to print, and a label has no blank lines")
+  }
+
+  Pattern { groups: [Group { pieces: [:fixed(text)] }] }
+}
+
+fn Piece.text(self) -> Text {
+  match self {
+    :field(text) | :fixed(text) | :separator(text) => text
+  }
+}
+
+fn parse_group(edit input: scan.Scanner, start: Size) -> List<Piece> {
+  var pieces = List<Piece>()
+  while not input.eat("]") {
+    if input.is_at_end() { fail input.error_at(start, "this [ has no ] to close it") }
+    if input.peek() == '[' { fail input.error("a group can't be inside another group") }
+    pieces.push(parse_piece(edit input))
+  }
+
+  if not pieces.any(piece => piece is :field(_)) {
+    fail input.error_at(start, `a group needs a {field}. To print brackets, write \[ and \]`)
+  }
+
+  pieces
+}
+
+fn parse_piece(edit input: scan.Scanner) -> Piece {
+  if input.peek() == '{' { return :field(parse_field(edit input)) }
+  if input.peek() == '}' {
+    fail input.error(`this } has no { before it. To print it, write \}`)
+  }
+
+  if input.peek() == ']' {
+    fail input.error(`this ] has no [ before it. To print it, write \]`)
+  }
+
+  separator = input.eat_chars_while(is_separator)
+  if separator.is_empty() { :fixed(parse_fixed(edit input)) } else { :separator(separator) }
+}
+
+fn parse_field(edit input: scan.Scanner) -> Text {
+  start = input.offset()
+  _ = input.eat("\{")
+  name = unicode.name_key(input.eat_chars_while(c => c is not '{' | '}' | '[' | ']'))
+  if not input.eat("}") { fail input.error_at(start, `this { has no } to close it`) }
+  if name.is_empty() {
+    fail input.error_at(start, `a field needs a name, as in {city}`)
+  }
+
+  name
+}
+
+// Reads one word of fixed text, in which a backslash makes the next symbol an ordinary character.
+fn parse_fixed(edit input: scan.Scanner) -> Text {
+  var text = ""
+  loop {
+    text.add(input.eat_chars_while(is_plain_text))
+    at = input.offset()
+    if not input.eat(`\`) { return text }
+
+    if input.next() is some(symbol) and unicode.is_punctuation_or_symbol(symbol) {
+      text.push_char(symbol)
+    } else {
+      fail input.error_at(at, `a \ goes before a symbol, as in \[. To print it, write \\`)
+    }
+  }
+}
+
+// Refuses punctuation outside a group that tidying can't handle. That's a separator with nothing to
+// separate, or text that a missing field would leave behind, such as the brackets in `({region})`.
+fn check_for_strays(input: scan.Scanner, items: [Item], index: Size) {
+  item = items[index]
+  if item.is_bracketed { return }
+
+  if item.pieces is [:separator(text)] and (index == 0 or index == items.size - 1) {
+    fail input.error_at(
+      item.at,
+      "\"{text}\" has nothing to separate. To print it, escape it in a group, as in [\{name}\\,]",
+    )
+  }
+
+  [:fixed(text)] = item.pieces else return
+  touches_field = [index - 1, index + 1].any(beside => {
+    items.get(beside) is some(other) and not other.is_bracketed and other.pieces is [:field(_)]
+  })
+
+  if touches_field or not text.chars.any(characters.is_letter_or_digit) {
+    fail input.error_at(
+      item.at,
+      "a missing field would leave \"{text}\" behind. Group it with its field, as in [#\{unit}]",
+    )
+  }
+}

@@ -1,0 +1,59 @@
+fn groups(text: Str) -> List<List<Piece>> {
+  var input = scan.new(text)
+  parse(edit input).groups.map(group => group.pieces)
+}
+
+// Returns the column and the message of the fault in a pattern.
+fn fault(text: Str) -> Text {
+  _ = groups(text) catch e { return "{e.column}: {e.message}" }
+  "no fault"
+}
+
+test "a pattern is split into fields, fixed text and separators" {
+  expect groups(`{ Postal Code }, CANADA`)
+    == [[:field("postal code")], [:separator(", ")], [:fixed("CANADA")]]
+}
+
+test "brackets keep pieces together" {
+  expect groups(`{street}[, #{unit}]`)
+    == [[:field("street")], [:separator(", "), :fixed("#"), :field("unit")]]
+}
+
+test "a line with no fields is all fixed text" {
+  expect groups(`-- To: --`) == [[:fixed("-- To: --")]]
+}
+
+test "a backslash makes a symbol fixed text" {
+  expect groups(`[\[{a}\]\\\,]`) == [[:fixed("["), :field("a"), :fixed(`]\,`)]]
+}
+
+test "a bracket that isn't matched is reported where it stands" {
+  expect fault(`{city, {zip}`) == `1: this { has no } to close it`
+  expect fault(`{a} city}`) == `9: this } has no { before it. To print it, write \}`
+  expect fault(`{a} [Apt {b}`) == `5: this [ has no ] to close it`
+  expect fault(`{a}]`) == `4: this ] has no [ before it. To print it, write \]`
+  expect fault(`[{a}[{b}]]`) == `5: a group can't be inside another group`
+}
+
+test "empty fields, groups and lines are faults" {
+  expect fault(`{ }`) == `1: a field needs a name, as in {city}`
+  expect fault(`{a} [Apt]`) == `5: a group needs a {field}. To print brackets, write \[ and \]`
+  expect fault(each("", "\u{200b}"))
+    == "1: this line has nothing to print, and a label has no blank lines"
+}
+
+test "a backslash needs a symbol" {
+  expect fault(each(`a\`, `a\n`, `a\ b`))
+    == `2: a \ goes before a symbol, as in \[. To print it, write \\`
+}
+
+test "punctuation that could be stranded is a fault" {
+  expect fault(`{city} ({region})`)
+    == `8: a missing field would leave "(" behind. Group it with its field, as in [#{unit}]`
+  expect fault(`{name}様`).starts_with(`7: a missing field would leave "様" behind`)
+  expect fault(`{a} + {b}`).starts_with(`5: a missing field would leave "+" behind`)
+  expect fault(`{name},`)
+    == `7: "," has nothing to separate. To print it, escape it in a group, as in [{name}\,]`
+  expect fault(`- {name}`).starts_with(`1: "- " has nothing to separate`)
+  expect fault(each(`{city} [({region})]`, `[{name}様]`, `[{name}\,]`)) == "no fault"
+}
