@@ -1,0 +1,127 @@
+// Fills a pattern with an address, and tidies the separators around what's missing.
+import ./address { Address }
+import ./characters
+import ./pattern { Group, Pattern, Piece }
+
+pub type Source = field(Text) | fixed | separator
+
+// A run of text that remembers where it came from. Lines stay in this form until they're printed,
+// so a comma in the data is never mistaken for a separator.
+pub data Span { source: Source, text: Text }
+
+pub data Line { spans: List<Span> }
+
+pub fn Line.text(self) -> Text { @spans.map(span => span.text).join("") }
+
+// Returns none if the pattern has fields, and none of them is printed.
+pub fn fill(pattern: Pattern, address: Address) -> Line? {
+  claim if result is some(line) { is_tidy(line.spans) and line.spans.size > 0 }
+  claim if result is some(line) {
+    every span in line.spans { is_as_given(span, address) }
+  }
+
+  // A field is printed if, and only if, it's in a group whose fields all have values.
+  claim every name: Text {
+    (result is some(line) and has_field(line.spans, name)) == is_wanted(pattern, address, name)
+  }
+
+  spans = pattern.groups.flat_map(group => fill_group(group, address))
+  prove every name: Text { has_field(spans, name) == is_wanted(pattern, address, name) }
+  has_value = spans.any(span => span.source is :field(_))
+  if not has_value and not pattern.fields().is_empty() { return none }
+
+  tidied = tidy(spans)
+  prove every name: Text { has_field(spans, name) == has_field(without_separators(spans), name) }
+  prove every name: Text { has_field(tidied, name) == has_field(without_separators(tidied), name) }
+  if tidied.is_empty() { none } else { Line { spans: tidied } }
+}
+
+// A field's span holds the whole of its value.
+pub spec fn is_as_given(span: Span, address: Address) -> Bool {
+  if span.source is :field(name) { address.values.get(name) == span.text } else { true }
+}
+
+// Every separator stands between two things that aren't separators.
+pub spec fn is_tidy(spans: [Span]) -> Bool {
+  every index, span in spans {
+    if span.source is :separator {
+      0 < index < spans.size - 1 and spans[index + 1].source is not :separator
+    }
+  }
+}
+
+spec fn is_complete(group: Group, address: Address) -> Bool {
+  every piece in group.pieces {
+    if piece is :field(name) { address.values.has(name) }
+  }
+}
+
+pub spec fn is_wanted(pattern: Pattern, address: Address, name: Text) -> Bool {
+  any group in pattern.groups {
+    is_complete(group, address) and group.pieces.has(:field(name))
+  }
+}
+
+pub spec fn has_field(spans: [Span], name: Text) -> Bool {
+  any span in spans { span.source == :field(name) }
+}
+
+spec fn without_separators(spans: [Span]) -> [Span] {
+  spans.filter(span => span.source is not :separator)
+}
+
+fn fill_group(group: Group, address: Address) -> List<Span> {
+  // The group is printed whole if all of its fields have values, and otherwise not at all.
+  claim result.size == if is_complete(group, address) { group.pieces.size } else { 0 }
+  claim every name: Text {
+    has_field(result, name) == (is_complete(group, address) and group.pieces.has(:field(name)))
+  }
+
+  claim every span in result { is_as_given(span, address) }
+
+  var spans = List<Span>()
+  for piece in group.pieces { spans.push(fill_piece(piece, address) else return []) }
+
+  spans
+}
+
+fn fill_piece(piece: Piece, address: Address) -> Span? {
+  match piece {
+    :field(name) => Span { source: :field(name), text: try address.values.get(name) }
+    :fixed(text) => Span { source: :fixed, text }
+    :separator(text) => Span { source: :separator, text }
+  }
+}
+
+// Drops the separators at either end, and keeps the strongest one wherever several meet.
+fn tidy(spans: [Span]) -> List<Span> {
+  claim is_tidy(result)
+
+  // Only separators are dropped, and nothing is changed, added or moved.
+  claim without_separators(result) == without_separators(spans)
+
+  var kept = List<Span>(), waiting: Span? = none
+  for at, span in spans {
+    invariant without_separators(kept) == without_separators(spans[..at])
+    invariant is_tidy(kept)
+    invariant if waiting is some(separator) { separator.source is :separator }
+
+    if span.source is :separator {
+      is_weaker = waiting is some(other) and strength(span.text) < strength(other.text)
+      if not is_weaker { waiting = span }
+    } else {
+      if waiting is some(separator) and not kept.is_empty() { kept.push(separator) }
+      kept.push(span)
+      waiting = none
+    }
+  }
+
+  kept
+}
+
+// How firmly a separator keeps its neighbors apart. "-" joins them, so it loses to " ", which loses
+// to ", ". That keeps `{zip}-{plus4} {city}` from printing as "12345-Springfield".
+fn strength(separator: Str) -> Int {
+  if not separator.chars.any(c => c.is_space()) { return 0 }
+  if characters.is_invisible(separator) { 1 } else { 2 }
+}
