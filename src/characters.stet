@@ -12,6 +12,17 @@ pub fn is_invisible(text: Str) -> Bool {
 
 pub fn is_letter_or_digit(c: Char) -> Bool { unicode.is_letter(c) or unicode.is_digit(c) }
 
+// Explains why a character that `is_unsafe_to_print` is refused.
+pub fn describe_unprintable(c: Char) -> Text {
+  name = match c {
+    '\n' | '\r' => "a line break"
+    '\t' => "a tab"
+    else => "the control character U+{Int(c).hex(4).upper_ascii()}"
+  }
+
+  "{name} can't be printed on a label"
+}
+
 expect width("Zürich") == 6
 expect width("Zu\u{308}rich") == 6
 expect width("東京") == 4

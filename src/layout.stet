@@ -31,8 +31,14 @@ pub fn fill(pattern: Pattern, address: Address) -> Line? {
   if not has_value and not pattern.fields().is_empty() { return none }
 
   tidied = tidy(spans)
-  prove every name: Text { has_field(spans, name) == has_field(without_separators(spans), name) }
-  prove every name: Text { has_field(tidied, name) == has_field(without_separators(tidied), name) }
+  prove every name: Text {
+    has_field(spans, name) == has_field(without_separators(spans), name)
+  }
+
+  prove every name: Text {
+    has_field(tidied, name) == has_field(without_separators(tidied), name)
+  }
+
   if tidied.is_empty() { none } else { Line { spans: tidied } }
 }
 

@@ -1,0 +1,78 @@
+// Parses one line of a template file.
+import scan
+import unicode
+import ./characters
+import ./pattern { Pattern }
+import ./template { Limit }
+
+// A word or a quoted phrase, with its offset in the line.
+pub data Word { text: Text, at: Size }
+
+pub type Statement = country(List<Word>) | max_width(Limit) | max_lines(Limit) | line(Pattern)
+
+// Returns none for a blank line or a comment.
+pub fn parse(line: Str) -> Statement? {
+  text = line.replace("\t", " ")
+  var input = scan.new(text.trim_end())
+  skip_spaces(edit input)
+  if input.is_at_end() or input.peek() == '#' { return none }
+
+  for (at, c) in unicode.char_indices(text) {
+    if c.is_unsafe_to_print() { fail input.error_at(at, characters.describe_unprintable(c)) }
+  }
+
+  keyword = parse_word(edit input, "a statement")
+  skip_spaces(edit input)
+  statement: Statement = match keyword.text {
+    "country" => :country(parse_words(edit input, "a country's name or code"))
+    "max-width" => :max_width(parse_limit(edit input))
+    "max-lines" => :max_lines(parse_limit(edit input))
+    "line" => :line(pattern.parse(edit input))
+    else => fail input.error_at(
+      keyword.at,
+      "\"{keyword.text}\" isn't a statement. Use country, max-width, max-lines or line",
+    )
+  }
+
+  expect_end(edit input)
+  statement
+}
+
+fn skip_spaces(edit input: scan.Scanner) { _ = input.eat_chars_while(c => c.is_space()) }
+
+fn expect_end(edit input: scan.Scanner) {
+  skip_spaces(edit input)
+  if input.peek() == '#' { fail input.error("a comment needs a line of its own") }
+  if not input.is_at_end() {
+    fail input.error("expected the end of the line. Put commas in a list, and quotes on a phrase")
+  }
+}
+
+fn parse_word(edit input: scan.Scanner, wanted: Str) -> Word {
+  skip_spaces(edit input)
+  at = input.offset()
+  is_quoted = input.eat("\"")
+  text = input.eat_chars_while(c => c != '"' and (is_quoted or not (c.is_space() or c == ',')))
+  if is_quoted and not input.eat("\"") { fail input.error_at(at, "this quote isn't closed") }
+  if characters.is_invisible(text) { fail input.error_at(at, "expected {wanted}") }
+
+  Word { text: unicode.trim(text), at }
+}
+
+fn parse_words(edit input: scan.Scanner, wanted: Str) -> List<Word> {
+  var words: List<Word> = [parse_word(edit input, wanted)]
+  while input.eat_token(",") { words.push(parse_word(edit input, wanted)) }
+  words
+}
+
+fn parse_limit(edit input: scan.Scanner) -> Limit {
+  wanted = "a whole number, 1 or more"
+  word = parse_word(edit input, wanted)
+  if word.text.to_int() is some(number) and Limit.of(number) is some(limit) { return limit }
+
+  is_too_large = word.text.to_int() is none and word.text.bytes.all(byte => byte.is_digit())
+  fail input.error_at(
+    word.at,
+    if is_too_large { "this number is too large" } else { "expected {wanted}" },
+  )
+}

@@ -1,0 +1,130 @@
+// Reads a file of templates, and checks that the statements of each one make sense together.
+import printf
+import unicode
+import ./characters
+import ./pattern { Pattern }
+import ./statement { Statement, Word }
+import ./template { Limit, Template, Templates }
+
+// `at` is a byte offset in the line.
+pub data Fault { line_number: Int, at: Size, message: Text }
+
+pub data Faults { faults: List<Fault> }
+
+type Entry { line_number: Int, statement: Statement }
+
+// A `country` statement and the statements below it.
+type Section { line_number: Int, names: List<Word>, entries: List<Entry> = [] }
+
+// Fails with every line that can't be parsed. If there are none, it fails with the first fault in
+// each template. Looking for both at once would report a misspelled statement as a missing one too.
+pub fn parse(text: Str) -> Templates {
+  var templates = Templates(), faults = List<Fault>()
+  for section in split_sections(parse_entries(text)) {
+    add_section(edit templates, section) catch fault { faults.push(fault) }
+  }
+
+  if not faults.is_empty() { fail Faults { faults } }
+
+  templates
+}
+
+fn parse_entries(text: Str) -> List<Entry> {
+  var entries = List<Entry>(), faults = List<Fault>()
+  for index, line in text.lines() {
+    parsed = statement.parse(line) catch e {
+      faults.push(Fault { line_number: index + 1, at: e.offset, message: e.message })
+      continue
+    }
+
+    if parsed is some(found) {
+      entries.push(Entry { line_number: index + 1, statement: found })
+    }
+  }
+
+  if not faults.is_empty() { fail Faults { faults } }
+
+  entries
+}
+
+fn split_sections(entries: [Entry]) -> List<Section> {
+  message = "a template has to begin with its country, as in: country US"
+  var sections = List<Section>()
+  for entry in entries {
+    if entry.statement is :country(names) {
+      sections.push(Section { line_number: entry.line_number, names })
+    } else if edit sections.last() is some(section) {
+      section.entries.push(entry)
+    } else {
+      fail Faults { faults: [entry.fault(message)] }
+    }
+  }
+
+  if sections.is_empty() {
+    fail Faults { faults: [Fault { line_number: 1, at: 0, message }] }
+  }
+
+  sections
+}
+
+fn add_section(edit templates: Templates, section: Section) {
+  template = section.template()
+  for name in section.names {
+    key = unicode.name_key(name.text)
+    if templates.has(key) {
+      fail section.fault(name, "\"{name.text}\" already has a template")
+    }
+
+    templates[key] = template
+  }
+}
+
+fn Section.template(self) -> Template {
+  var max_width: Limit? = none, max_lines: Limit? = none, patterns = List<Pattern>()
+  for entry in @entries {
+    match entry.statement {
+      :max_width(_) if max_width is not none => fail entry.fault("max-width is already set")
+      :max_lines(_) if max_lines is not none => fail entry.fault("max-lines is already set")
+      :max_width(limit) => max_width = limit
+      :max_lines(limit) => max_lines = limit
+      :line(line) => patterns.push(line)
+      :country(_) => panic("each country begins a section of its own")
+    }
+  }
+
+  template = Template {
+    country: @names[0].text,
+    max_width: max_width else fail @lacks("a limit on its width, as in: max-width 35"),
+    max_lines: max_lines else fail @lacks("a limit on its lines, as in: max-lines 5"),
+    patterns,
+  }
+
+  if template.fields().is_empty() { fail @lacks(`a line with a field, as in: line {name}`) }
+
+  template
+}
+
+fn Section.lacks(self, what: Str) -> Fault { @fault(@names[0], "this template needs {what}") }
+
+fn Section.fault(self, name: Word, message: Str) -> Fault {
+  Fault { line_number: @line_number, at: name.at, message }
+}
+
+fn Entry.fault(self, message: Str) -> Fault { Fault { line_number: @line_number, at: 0, message } }
+
+// Shows each fault above the line of `text` that it's in, with a caret under the place.
+pub fn Faults.describe(self, file_name: Str, text: Str) -> Text {
+  lines = text.lines()
+  @faults
+    .map(fault => {
+      heading = "{file_name}:{fault.line_number}: {fault.message}"
+      line = lines.get(fault.line_number - 1) else return heading  // The file is empty.
+      indent = " ".repeat(characters.width(shown(line.first_bytes(fault.at))))
+      "{heading}\n    {shown(line)}\n    {indent}^"
+    })
+    .join("\n")
+}
+
+fn shown(source: Str) -> Text {
+  printf.replace_control_chars(source.replace("\t", " ").trim_start())
+}

@@ -1,0 +1,90 @@
+const start = "country US\nmax-width 20\nmax-lines 3\nline \{name}\n"
+
+// Returns the line number and the message of each fault.
+fn faults(text: Str) -> List<Text> {
+  _ = parse(text) catch e {
+    return e.faults.map(fault => "{fault.line_number}: {fault.message}")
+  }
+
+  []
+}
+
+test "each template is found under every name of its country" {
+  templates = parse("""
+    # A comment
+    country US, "United States"
+      max-width 30
+      max-lines 4
+      line \{name}
+
+      line \{city} \{zip}
+    country Österreich
+    \tline\t\{name}\r
+    \tmax-lines 2
+    \tmax-width 12
+    """)
+
+  expect templates.keys() == ["us", "united states", unicode.name_key("ÖSTERREICH")]
+  us = templates["united states"]
+  expect (us.country, us.max_width, us.max_lines) == ("US", 30, 4)
+  expect us.fields() == ["name", "city", "zip"]
+  expect templates[unicode.name_key("österreich")].max_width == 12
+}
+
+test "every line that can't be parsed is reported" {
+  expect faults("country\nwidth 3\nline \{a\ncountry \"US\nline a\u{1b}b") == [
+    "1: expected a country's name or code",
+    "2: \"width\" isn't a statement. Use country, max-width, max-lines or line",
+    `3: this { has no } to close it`,
+    "4: this quote isn't closed",
+    "5: the control character U+001B can't be printed on a label",
+  ]
+}
+
+test "nothing may follow a statement" {
+  expect faults("country US # home") == ["1: a comment needs a line of its own"]
+  expect faults("country United States")
+    == ["1: expected the end of the line. Put commas in a list, and quotes on a phrase"]
+}
+
+test "a limit is a whole number, 1 or more" {
+  expect faults("max-width {each("", "0", "-3", "2.5", "wide")}")
+    == ["1: expected a whole number, 1 or more"]
+  expect faults("max-lines 99999999999999999999") == ["1: this number is too large"]
+}
+
+test "a file begins with a country" {
+  expect faults(each("", "# nothing", "max-width 3"))
+    == ["1: a template has to begin with its country, as in: country US"]
+}
+
+test "a template needs both limits and a field" {
+  expect faults("country A\ncountry B\nmax-width 9\ncountry C\nmax-width 9\nmax-lines 9\nline C")
+    == [
+      "1: this template needs a limit on its width, as in: max-width 35",
+      "2: this template needs a limit on its lines, as in: max-lines 5",
+      `4: this template needs a line with a field, as in: line {name}`,
+    ]
+}
+
+test "a limit or a country can't be given twice" {
+  expect faults(start + "max-width 9") == ["5: max-width is already set"]
+  expect faults(start + "max-lines 9") == ["5: max-lines is already set"]
+  expect faults(start + start.replace("US", "us")) == ["5: \"us\" already has a template"]
+}
+
+test "a fault is shown with a caret under it" {
+  text = "country JP\n\tline 東京 \{city"
+  description = {
+    _ = parse(text)
+    ""
+  } catch e {
+    e.describe("asia.labels", text)
+  }
+
+  expect description == """
+    asia.labels:2: this \{ has no } to close it
+        line 東京 \{city
+                  ^
+    """
+}
