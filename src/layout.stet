@@ -13,6 +13,10 @@ pub data Line { spans: List<Span> }
 
 pub fn Line.text(self) -> Text { @spans.map(span => span.text).join("") }
 
+pub fn Line.width(self) -> Int { characters.width(@text()) }
+
+pub fn Line.has_value(self) -> Bool { @spans.any(span => span.source is :field(_)) }
+
 // Returns none if the pattern has fields, and none of them is printed.
 pub fn fill(pattern: Pattern, address: Address) -> Line? {
   claim if result is some(line) { is_tidy(line.spans) and line.spans.size > 0 }

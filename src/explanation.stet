@@ -1,0 +1,47 @@
+// Words the reason that an address was rejected.
+import ./characters
+import ./label { Rejection }
+import ./layout { Line }
+import ./template { Template }
+
+// Returns one reason for each thing that's wrong. A reason may go on over indented lines.
+pub fn explain(rejection: Rejection, template: Template) -> List<Text> {
+  match rejection {
+    :empty => ["it has no value that the template for {template.country} prints"]
+    :unprintable(field, c) => ["in \{{field}}, {characters.describe_unprintable(c)}"]
+    :overflow(lines) => {
+      var reasons = List<Text>()
+      if lines.size > template.max_lines { reasons.push(too_many_lines(lines, template)) }
+      for index, line in lines {
+        if not label.fits(line, template) { reasons.push(too_wide(index + 1, line, template)) }
+      }
+
+      reasons
+    }
+  }
+}
+
+fn too_many_lines(lines: [Line], template: Template) -> Text {
+  var reason =
+    "the label has {lines.size} lines, and {template.country} allows {template.max_lines}"
+  for index, line in lines {
+    if index == template.max_lines { reason.add("\n    --- no room below here ---") }
+    reason.add("\n    {line.text()}")
+  }
+
+  reason
+}
+
+fn too_wide(line_number: Int, line: Line, template: Template) -> Text {
+  width = line.width()
+  limit = template.max_width
+  contents = line.spans.filter_map(span => {
+    :field(name) = span.source else return none
+    "\{{name}} takes {characters.width(span.text)}"
+  })
+
+  var reason = "line {line_number} is {width} columns wide, and {template.country} allows {limit}"
+  if not contents.is_empty() { reason.add(" ({contents.join(", ")})") }
+  reason.add("\n    {line.text()}\n    {" ".repeat(limit)}{"^".repeat(width - limit)}")
+  reason
+}
