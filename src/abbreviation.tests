@@ -1,0 +1,36 @@
+fn applied(phrase: Str, short: Str, text: Str) -> Text { Abbreviation(phrase, short).apply(text) }
+
+test "every whole word is replaced, and the punctuation around it stays" {
+  expect applied("Saint", "St", "Saint-Denis, (Saint) Saint") == "St-Denis, (St) St"
+  expect applied("North", "N", "Northampton, Kenorth, North2") == "Northampton, Kenorth, North2"
+  expect applied("Post Office Box", "PO Box", "Post Office\u{a0}Box 12") == "PO Box 12"
+  expect applied("Street", "St", "Str") == "Str"
+}
+
+test "a star lets a match be part of a word" {
+  expect applied("*straße", "str.", "Hauptstraße, Hauptstraßen") == "Hauptstr., Hauptstraßen"
+  expect applied("Sankt*", "St.", "Sanktgallen Unsankt") == "St.gallen Unsankt"
+  expect applied("*株式会社*", "(株)", "山田株式会社本社") == "山田(株)本社"
+}
+
+test "case is ignored, and capitals stay capitals" {
+  expect applied("Street", "St", "street STREET") == "St ST"
+  expect applied("*straße", "str.", "HAUPTSTRAßE") == "HAUPTSTR."
+  expect applied("LIMITED", "Ltd", "LIMITED") == "Ltd"
+  expect applied("Große", "Groß", "GROßE") == "Groß"
+}
+
+test "accents count, however they're stored" {
+  expect applied("Général", "Gal", "Ge\u{301}ne\u{301}ral Andre\u{301}") == "Gal Andre\u{301}"
+  expect applied("Général", "Gal", "General") == "General"
+  expect applied("*Andre*", "A", "Andre\u{301}") == "Andre\u{301}"
+  expect applied("Rue", "R", "e\u{301}rue") == "e\u{301}rue"
+}
+
+test "an abbreviation that can't work is refused" {
+  expect Abbreviation(each("*", "**"), "a") fails :no_long_form
+  expect Abbreviation("a*b", "a") fails :star_inside
+  expect Abbreviation("*straße", "*str.") fails :star_inside
+  expect Abbreviation(each("St", "S", "*St*"), "St") fails :not_shorter
+  expect Abbreviation("abc", "東京") fails :not_shorter
+}
