@@ -1,6 +1,7 @@
 // Parses one line of a template file.
 import scan
 import unicode
+import ./abbreviation { Abbreviation }
 import ./characters
 import ./pattern { Pattern }
 import ./template { Limit }
@@ -8,7 +9,15 @@ import ./template { Limit }
 // A word or a quoted phrase, with its offset in the line.
 pub data Word { text: Text, at: Size }
 
-pub type Statement = country(List<Word>) | max_width(Limit) | max_lines(Limit) | line(Pattern)
+pub type Statement =
+  | country(List<Word>)
+  | max_width(Limit)
+  | max_lines(Limit)
+  | line(Pattern)
+  | protect(fields: List<Word>)
+  | abbreviate(Abbreviation, fields: List<Word>)
+
+const keywords = "country, max-width, max-lines, line, protect or abbreviate"
 
 // Returns none for a blank line or a comment.
 pub fn parse(line: Str) -> Statement? {
@@ -28,10 +37,9 @@ pub fn parse(line: Str) -> Statement? {
     "max-width" => :max_width(parse_limit(edit input))
     "max-lines" => :max_lines(parse_limit(edit input))
     "line" => :line(pattern.parse(edit input))
-    else => fail input.error_at(
-      keyword.at,
-      "\"{keyword.text}\" isn't a statement. Use country, max-width, max-lines or line",
-    )
+    "protect" => :protect(parse_words(edit input, "a field's name"))
+    "abbreviate" => parse_abbreviate(edit input)
+    else => fail input.error_at(keyword.at, "\"{keyword.text}\" isn't a statement. Use {keywords}")
   }
 
   expect_end(edit input)
@@ -75,4 +83,26 @@ fn parse_limit(edit input: scan.Scanner) -> Limit {
     word.at,
     if is_too_large { "this number is too large" } else { "expected {wanted}" },
   )
+}
+
+// Reads `LONG to SHORT`, which may be followed by `in FIELD, FIELD`.
+fn parse_abbreviate(edit input: scan.Scanner) -> Statement {
+  long = parse_word(edit input, "the word to abbreviate")
+  if not eat_keyword(edit input, "to") {
+    fail input.error(`expected "to", as in: abbreviate "Post Office" to PO`)
+  }
+
+  short = parse_word(edit input, "the abbreviation")
+  abbreviation = Abbreviation(long.text, short.text) catch flaw {
+    fail input.error_at(long.at, flaw.message)
+  }
+
+  if not eat_keyword(edit input, "in") { return :abbreviate(abbreviation, []) }
+
+  :abbreviate(abbreviation, parse_words(edit input, "a field's name"))
+}
+
+fn eat_keyword(edit input: scan.Scanner, keyword: Str) -> Bool {
+  skip_spaces(edit input)
+  unicode.words(input.rest).first() == keyword and input.eat(keyword)
 }

@@ -1,9 +1,20 @@
 // A country's template, after it has been parsed and checked.
+import ./abbreviation { Abbreviation }
 import ./pattern { Pattern }
 
 pub type Limit = Int where it >= 1
 
-pub data Template { country: Text, max_width: Limit, max_lines: Limit, patterns: List<Pattern> }
+// An abbreviation, and the fields that it's kept to. With none, it's for all that aren't protected.
+pub data Fallback { abbreviation: Abbreviation, fields: List<Text> }
+
+pub data Template {
+  country: Text,
+  max_width: Limit,
+  max_lines: Limit,
+  patterns: List<Pattern>,
+  protected: List<Text>,
+  fallbacks: List<Fallback>,  // These are in order of preference.
+}
 
 // Each template is here under the `unicode.name_key` of each of its country's names.
 pub type Templates = Map<Text, Template>

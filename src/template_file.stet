@@ -4,7 +4,7 @@ import unicode
 import ./characters
 import ./pattern { Pattern }
 import ./statement { Statement, Word }
-import ./template { Limit, Template, Templates }
+import ./template { Fallback, Limit, Template, Templates }
 
 // `at` is a byte offset in the line.
 pub data Fault { line_number: Int, at: Size, message: Text }
@@ -81,6 +81,7 @@ fn add_section(edit templates: Templates, section: Section) {
 
 fn Section.template(self) -> Template {
   var max_width: Limit? = none, max_lines: Limit? = none, patterns = List<Pattern>()
+  var protected = List<Text>(), fallbacks = List<Fallback>()
   for entry in @entries {
     match entry.statement {
       :max_width(_) if max_width is not none => fail entry.fault("max-width is already set")
@@ -88,6 +89,10 @@ fn Section.template(self) -> Template {
       :max_width(limit) => max_width = limit
       :max_lines(limit) => max_lines = limit
       :line(line) => patterns.push(line)
+      :protect(fields) => protected.append(keys(fields))
+      :abbreviate(abbreviation, fields) => {
+        fallbacks.push(Fallback { abbreviation, fields: keys(fields) })
+      }
       :country(_) => panic("each country begins a section of its own")
     }
   }
@@ -97,11 +102,33 @@ fn Section.template(self) -> Template {
     max_width: max_width else fail @lacks("a limit on its width, as in: max-width 35"),
     max_lines: max_lines else fail @lacks("a limit on its lines, as in: max-lines 5"),
     patterns,
+    protected,
+    fallbacks,
   }
 
   if template.fields().is_empty() { fail @lacks(`a line with a field, as in: line {name}`) }
+  for entry in @entries { entry.check_field_names(template) }
 
   template
+}
+
+fn keys(names: [Word]) -> List<Text> { names.map(name => unicode.name_key(name.text)) }
+
+// A misspelled name after `protect` would otherwise leave the real field unprotected.
+fn Entry.check_field_names(self, template: Template) {
+  (:protect(names) | :abbreviate(_, names)) = @statement else return
+  for name in names {
+    key = unicode.name_key(name.text)
+    problem = if not template.fields().has(key) {
+      "no line of this template prints a field named \"{name.text}\""
+    } else if @statement is :abbreviate(_, _) and template.protected.has(key) {
+      "\"{name.text}\" is protected, so it can't be abbreviated"
+    } else {
+      continue
+    }
+
+    fail Fault { line_number: @line_number, at: name.at, message: problem }
+  }
 }
 
 fn Section.lacks(self, what: Str) -> Fault { @fault(@names[0], "this template needs {what}") }

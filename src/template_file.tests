@@ -34,7 +34,7 @@ test "each template is found under every name of its country" {
 test "every line that can't be parsed is reported" {
   expect faults("country\nwidth 3\nline \{a\ncountry \"US\nline a\u{1b}b") == [
     "1: expected a country's name or code",
-    "2: \"width\" isn't a statement. Use country, max-width, max-lines or line",
+    "2: \"width\" isn't a statement. Use country, max-width, max-lines, line, protect or abbreviate",
     `3: this { has no } to close it`,
     "4: this quote isn't closed",
     "5: the control character U+001B can't be printed on a label",
@@ -71,6 +71,39 @@ test "a limit or a country can't be given twice" {
   expect faults(start + "max-width 9") == ["5: max-width is already set"]
   expect faults(start + "max-lines 9") == ["5: max-lines is already set"]
   expect faults(start + start.replace("US", "us")) == ["5: \"us\" already has a template"]
+}
+
+test "protected fields and abbreviations are kept in order" {
+  template = parse(
+    start + `
+      protect ZIP
+      abbreviate "Post Office" to PO in street, Name
+      abbreviate in to i
+      line {street} {zip} {postal town}
+      protect "postal town"
+      `
+  )["us"]
+
+  expect template.protected == ["zip", "postal town"]
+  expect template.fallbacks.map(fallback => fallback.fields) == [["street", "name"], []]
+  expect template.fallbacks.map(fallback => fallback.abbreviation.apply("in Post Office"))
+    == ["in PO", "i Post Office"]
+}
+
+test "a faulty abbreviation is explained" {
+  expect faults("abbreviate {each("Post Office to PO", "Street", "Street toSt")}")
+    == [`1: expected "to", as in: abbreviate "Post Office" to PO`]
+  expect faults(`abbreviate Street to ""`) == ["1: expected the abbreviation"]
+  expect faults("abbreviate Street to St in") == ["1: expected a field's name"]
+  expect faults("abbreviate St to Street")
+    == ["1: the abbreviation has to be narrower than what it replaces"]
+}
+
+test "a field that's named has to be printed, and can't be both protected and abbreviated" {
+  expect faults(start + each("protect name, nam", "abbreviate Street to St in nam"))
+    == [`5: no line of this template prints a field named "nam"`]
+  expect faults(start + "abbreviate Street to St in name\nprotect name")
+    == [`5: "name" is protected, so it can't be abbreviated`]
 }
 
 test "a fault is shown with a caret under it" {
