@@ -1,5 +1,6 @@
 // Words the reason that an address was rejected.
 import ./characters
+import ./fitting
 import ./label { Rejection }
 import ./layout { Line }
 import ./template { Template }
@@ -13,7 +14,7 @@ pub fn explain(rejection: Rejection, template: Template) -> List<Text> {
       var reasons = List<Text>()
       if lines.size > template.max_lines { reasons.push(too_many_lines(lines, template)) }
       for index, line in lines {
-        if not label.fits(line, template) { reasons.push(too_wide(index + 1, line, template)) }
+        if not fitting.fits(line, template) { reasons.push(too_wide(index + 1, line, template)) }
       }
 
       reasons
@@ -37,10 +38,13 @@ fn too_wide(line_number: Int, line: Line, template: Template) -> Text {
   limit = template.max_width
   contents = line.spans.filter_map(span => {
     :field(name) = span.source else return none
-    "\{{name}} takes {characters.width(span.text)}"
+    note = if template.protected.has(name) { " and is protected" } else { "" }
+    "\{{name}} takes {characters.width(span.text)}{note}"
   })
 
-  var reason = "line {line_number} is {width} columns wide, and {template.country} allows {limit}"
+  var reason = "line {line_number} is {width} columns wide"
+  if not template.fallbacks.is_empty() { reason.add(" after trying every abbreviation") }
+  reason.add(", and {template.country} allows {limit}")
   if not contents.is_empty() { reason.add(" ({contents.join(", ")})") }
   reason.add("\n    {line.text()}\n    {" ".repeat(limit)}{"^".repeat(width - limit)}")
   reason

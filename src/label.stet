@@ -1,13 +1,14 @@
 // Makes the label for an address, or rejects the address.
 import ./address { Address }
 import ./characters
+import ./fitting { fits }
 import ./layout { Line }
 import ./template { Template }
 
 pub type Label { pub readonly lines: List<Line> }
 
 pub type Rejection =
-  | overflow(List<Line>)  // These are all of the lines, of which some are too wide or too many.
+  | overflow(List<Line>)  // The abbreviated lines, of which some are too wide or too many.
   | unprintable(field: Text, Char)
   | empty
 
@@ -17,10 +18,11 @@ pub fn make(template: Template, address: Address) -> Label {
     every line in result.lines { characters.width(line.text()) <= template.max_width }
   }
 
-  lines = template.patterns.filter_map(pattern => layout.fill(pattern, address))
-  if not lines.any(line => line.has_value()) { fail Rejection.empty }
-  if find_unprintable(lines) is some(rejection) { fail rejection }
+  full_lines = template.patterns.filter_map(pattern => layout.fill(pattern, address))
+  if not full_lines.any(line => line.has_value()) { fail Rejection.empty }
+  if find_unprintable(full_lines) is some(rejection) { fail rejection }
 
+  lines = full_lines.map(line => fitting.shorten(line, template))
   if lines.size > template.max_lines or not lines.all(line => fits(line, template)) {
     fail Rejection.overflow(lines)
   }
@@ -29,8 +31,6 @@ pub fn make(template: Template, address: Address) -> Label {
 }
 
 pub fn Label.text(self) -> Text { @lines.map(line => line.text()).join("\n") }
-
-pub fn fits(line: Line, template: Template) -> Bool { line.width() <= template.max_width }
 
 // A line break or a tab in a value would take room that its width doesn't show.
 fn find_unprintable(lines: [Line]) -> Rejection? {

@@ -53,3 +53,43 @@ test "a label of nothing but fixed text is refused" {
   expect outcome(["max-width 6", "max-lines 2", `line {a}`, "line USA"], "")
     == "it has no value that the template for XX prints"
 }
+
+fn abbreviated(max_width: Int, a: Str, b: Str = "", c: Str = "") -> Text {
+  statements = `
+    max-lines 2
+    line {a}, {b}
+    line North {c}
+    protect b
+    abbreviate Boulevard to Blvd
+    abbreviate North to N
+    abbreviate Blvd to Bd in a
+    `
+
+  outcome([statements, "max-width {max_width}"], a, b, c)
+}
+
+test "abbreviations are tried in order, and only until the line fits" {
+  expect abbreviated(15, "North Boulevard") == "North Boulevard"
+  expect abbreviated(each(10..15), "North Boulevard") == "North Blvd"
+  expect abbreviated(each(6..10), "North Boulevard") == "N Blvd"
+  expect abbreviated(each(4..6), "North Boulevard") == "N Bd"
+}
+
+test "a line that fits is left alone while another is abbreviated" {
+  expect abbreviated(11, "North Boulevard", c: "North") == "North Blvd\nNorth North"
+}
+
+test "fixed text and fields outside an abbreviation's list aren't abbreviated" {
+  expect abbreviated(12, "", c: "North Boulevard") == "North N Blvd"
+  expect abbreviated(11, "", c: "North Boulevard").starts_with("line 1 is 12 columns wide")
+}
+
+test "a protected field stays whole, even if that gets the address rejected" {
+  expect abbreviated(8, "North", "North") == "N, North"
+  expect abbreviated(7, "North", "North").lines() == [
+    "line 1 is 8 columns wide after trying every abbreviation, and XX allows 7"
+      + ` ({a} takes 1, {b} takes 5 and is protected)`,
+    "    N, North",
+    "           ^",
+  ]
+}

@@ -1,0 +1,60 @@
+// Abbreviates a line until it fits.
+import ./layout { Line, Span }
+import ./template { Fallback, Template }
+
+pub fn fits(line: Line, template: Template) -> Bool { line.width() <= template.max_width }
+
+// Applies the template's fallbacks in order, and stops as soon as the line fits. If it never does,
+// the result has had them all.
+pub fn shorten(line: Line, template: Template) -> Line {
+  claim is_abbreviated_from(result, line, template)
+  claim any count in 0..=template.fallbacks.size {
+    result == after_fallbacks(line, template, count)
+      and (fits(result, template) or count == template.fallbacks.size)
+      and every fewer in 0..count { not fits(after_fallbacks(line, template, fewer), template) }
+  }
+
+  var current = line
+  for at, fallback in template.fallbacks {
+    invariant is_abbreviated_from(current, line, template)
+    invariant current == after_fallbacks(line, template, at)
+    invariant every fewer in 0..at { not fits(after_fallbacks(line, template, fewer), template) }
+
+    if fits(current, template) { break }
+    current = abbreviate(current, fallback, template.protected)
+  }
+
+  current
+}
+
+// The line after the template's first `count` fallbacks.
+spec fn after_fallbacks(line: Line, template: Template, count: Int) -> Line {
+  if count <= 0 or count > template.fallbacks.size { return line }
+  before = after_fallbacks(line, template, count - 1)
+  abbreviate(before, template.fallbacks[count - 1], template.protected)
+}
+
+// The lines differ only in the text of fields that aren't protected.
+pub spec fn is_abbreviated_from(short: Line, long: Line, template: Template) -> Bool {
+  short.spans.size == long.spans.size and every index, span in long.spans {
+    if span.source is :field(name) and not template.protected.has(name) {
+      short.spans[index].source == span.source
+    } else {
+      short.spans[index] == span
+    }
+  }
+}
+
+fn abbreviate(line: Line, fallback: Fallback, protected: [Text]) -> Line {
+  Line {
+    spans: line.spans.map(span => {
+      if not applies_to(fallback, span, protected) { return span }
+      Span { source: span.source, text: fallback.abbreviation.apply(span.text) }
+    }),
+  }
+}
+
+fn applies_to(fallback: Fallback, span: Span, protected: [Text]) -> Bool {
+  :field(name) = span.source else return false
+  not protected.has(name) and (fallback.fields.is_empty() or fallback.fields.has(name))
+}
