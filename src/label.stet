@@ -18,11 +18,36 @@ pub fn make(template: Template, address: Address) -> Label {
     every line in result.lines { characters.width(line.text()) <= template.max_width }
   }
 
-  full_lines = template.patterns.filter_map(pattern => layout.fill(pattern, address))
+  claim if succeeds {
+    every line in result.lines { line.spans.size > 0 and layout.is_tidy(line.spans) }
+  }
+
+  claim if succeeds {
+    every line in result.lines { keeps_protected_fields(line, template, address) }
+  }
+
+  // No field is left out to make room, and none is printed from a group that's incomplete.
+  claim if succeeds {
+    every name: Text {
+      prints_field(result.lines, name) == wants_field(template, address, name)
+    }
+  }
+
+  // Abbreviation is the only change that's made, and only an address that overflows is called one.
+  claim if succeeds {
+    result.lines == shorten_all(fill_all(template, address), template)
+  }
+
+  claim if fails Rejection.overflow(lines) {
+    lines == shorten_all(fill_all(template, address), template)
+      and (lines.size > template.max_lines or any line in lines { not fits(line, template) })
+  }
+
+  full_lines = fill_all(template, address)
   if not full_lines.any(line => line.has_value()) { fail Rejection.empty }
   if find_unprintable(full_lines) is some(rejection) { fail rejection }
 
-  lines = full_lines.map(line => fitting.shorten(line, template))
+  lines = shorten_all(full_lines, template)
   if lines.size > template.max_lines or not lines.all(line => fits(line, template)) {
     fail Rejection.overflow(lines)
   }
@@ -31,6 +56,36 @@ pub fn make(template: Template, address: Address) -> Label {
 }
 
 pub fn Label.text(self) -> Text { @lines.map(line => line.text()).join("\n") }
+
+fn fill_all(template: Template, address: Address) -> List<Line> {
+  claim every name: Text {
+    prints_field(result, name) == wants_field(template, address, name)
+  }
+
+  template.patterns.filter_map(pattern => layout.fill(pattern, address))
+}
+
+fn shorten_all(lines: [Line], template: Template) -> List<Line> {
+  claim every name: Text { prints_field(result, name) == prints_field(lines, name) }
+
+  lines.map(line => fitting.shorten(line, template))
+}
+
+spec fn prints_field(lines: [Line], name: Text) -> Bool {
+  any line in lines { layout.has_field(line.spans, name) }
+}
+
+spec fn wants_field(template: Template, address: Address, name: Text) -> Bool {
+  any pattern in template.patterns { layout.is_wanted(pattern, address, name) }
+}
+
+spec fn keeps_protected_fields(line: Line, template: Template, address: Address) -> Bool {
+  every span in line.spans {
+    if span.source is :field(name) and template.protected.has(name) {
+      address.values.get(name) == span.text
+    }
+  }
+}
 
 // A line break or a tab in a value would take room that its width doesn't show.
 fn find_unprintable(lines: [Line]) -> Rejection? {
