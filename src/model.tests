@@ -1,5 +1,6 @@
 // Compares the real thing, from the text of both files to the text of the label, with a plain model
 // of what README.md says. The model calls none of the program's code.
+import random
 import ./batch
 import ./template_file
 
@@ -136,7 +137,7 @@ fn Case.label(self) -> Text? {
   if printed.size > @max_lines { none } else { printed.join("\n") }
 }
 
-test "labels and rejections match the model" (case: Case) {
+fn expect_match(case: Case) {
   cells = Field.all.map(field => "\"{case.value(field, 0)}\"").join(",")
   var labels = List<Text?>()
   batch.run(template_file.parse(case.template()), "country,a,b,c\nXX,{cells}", (_, outcome) => {
@@ -144,4 +145,60 @@ test "labels and rejections match the model" (case: Case) {
   })
 
   expect labels == [case.label()]
+}
+
+test "generated cases match the model" (case: Case) { expect_match(case) }
+
+fn pick<T: Copy>(edit rng: random.Rng, choices: [T]) -> T { choices[rng.below(choices.size)] }
+
+fn random_slot(edit rng: random.Rng) -> Slot {
+  match rng.below(6) {
+    0 => :word
+    1 => :group(pick(edit rng, Field.all), pick(edit rng, Field.all))
+    else => :field(pick(edit rng, Field.all))
+  }
+}
+
+fn random_line(edit rng: random.Rng) -> ModelLine {
+  first = random_slot(edit rng)
+  size = rng.below(4)
+  rest = List.filled_by(size, _ => (pick(edit rng, Separator.all), random_slot(edit rng)))
+  ModelLine { first, rest }
+}
+
+fn random_value(edit rng: random.Rng) -> Value {
+  size = rng.below(3)
+  List.filled_by(size, _ => pick(edit rng, Word.all))
+}
+
+fn random_field(edit rng: random.Rng) -> Field? { Field.all.get(rng.below(6)) }
+
+fn random_case(edit rng: random.Rng) -> Case {
+  Case {
+    lines: List.filled_by(2, _ => random_line(edit rng)),
+    rules: List.filled_by(4, _ => (pick(edit rng, Rule.all), random_field(edit rng))),
+    protected: random_field(edit rng),
+    max_width: 10 + rng.below(21),
+    max_lines: 2 + rng.below(3),
+    values: [random_value(edit rng), random_value(edit rng), random_value(edit rng)],
+  }
+}
+
+// Generated cases lean toward small values and the ends of ranges, so they seldom give a label that
+// only just fits. These are spread evenly, and the counts show that they reach each outcome.
+test "thousands of busy cases match the model" {
+  var rng = random.new(1), plain = 0, abbreviated = 0, rejected = 0
+  for _ in 0..3000 {
+    case = random_case(edit rng)
+    expect_match(case)
+    if case.label() is none {
+      rejected += 1
+    } else if case.label() == (Case { ..case, rules: [] }).label() {
+      plain += 1
+    } else {
+      abbreviated += 1
+    }
+  }
+
+  expect plain > 100 and abbreviated > 100 and rejected > 100
 }
