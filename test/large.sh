@@ -1,0 +1,37 @@
+#!/bin/sh
+# Runs the built program, $PROGRAM, on many addresses, and on one enormous value.
+set -eu
+
+cat > templates <<'END'
+country US
+  max-width 20
+  max-lines 3
+  line {name}
+  line {street}
+  line {zip}
+  protect zip
+  abbreviate Street to St
+  abbreviate Boulevard to Blvd
+  abbreviate North to N
+END
+
+awk 'BEGIN {
+  print "country,name,street,zip"
+  for (i = 1; i <= 100000; i++) print "US,Zoë " i ",North Lakeshore Boulevard," i
+}' > many
+awk 'BEGIN {
+  for (i = 1; i <= 100000; i++) print (i > 1 ? "\n" : "") "Zoë " i "\nNorth Lakeshore Blvd\n" i
+}' > expected
+"$PROGRAM" print templates many > out
+cmp expected out
+
+awk 'BEGIN {
+  printf "country,name,street,zip\nUS,Al,"
+  for (i = 1; i <= 200000; i++) printf "North "
+  print ",1"
+}' > huge
+code=0
+"$PROGRAM" print templates huge > out 2> err || code=$?
+[ "$code" = 1 ]
+[ ! -s out ]
+grep -q '^huge:2: rejected: line 2 is 399999 columns wide' err
