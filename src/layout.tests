@@ -23,7 +23,7 @@ test "where separators meet the strongest stays, and of equals the last" {
   expect filled(`{a} {b}-{c}`, "Salem", "", "6789") == "Salem 6789"
   expect filled(`{a} {b}, {c}`, "Salem", "", "USA") == "Salem, USA"
   expect filled(`{a}, {b} - {c}`, "Rua Augusta", "", "Centro") == "Rua Augusta - Centro"
-  expect filled(`{a} [, {b}]`, "Salem", "OR") == "Salem, OR"
+  expect filled(`[{a}, ]{b}[ {c}]`, "Salem", "", "OR") == "Salem, OR"
 }
 
 test "separators between fields that are there are printed as written" {

@@ -46,7 +46,11 @@ pub fn parse(edit input: scan.Scanner) -> Pattern {
   }
 
   if items.any(item => item.pieces.any(piece => piece is :field(_))) {
-    for index in 0..items.size { check_for_strays(input, items, index) }
+    for index in 0..items.size {
+      check_separators(input, items, index)
+      check_fixed_text(input, items, index)
+    }
+
     return Pattern { groups: items.map(item => Group { pieces: item.pieces }) }
   }
 
@@ -122,19 +126,27 @@ fn parse_fixed(edit input: scan.Scanner) -> Text {
   }
 }
 
-// Refuses punctuation outside a group that tidying can't handle. That's a separator with nothing to
-// separate, or text that a missing field would leave behind, such as the brackets in `({region})`.
-fn check_for_strays(input: scan.Scanner, items: [Item], index: Size) {
+// Refuses a separator that tidying would drop even when no field is missing.
+fn check_separators(input: scan.Scanner, items: [Item], index: Size) {
   item = items[index]
-  if item.is_bracketed { return }
-
-  if item.pieces is [:separator(text)] and (index == 0 or index == items.size - 1) {
-    fail input.error_at(
-      item.at,
-      "\"{text}\" has nothing to separate. To print it, escape it in a group, as in [\{name}\\,]",
-    )
+  if index > 0
+      and items[index - 1].pieces is [.., :separator(_)]
+      and item.pieces is [:separator(_), ..] {
+    fail input.error_at(item.at, "two separators meet at this bracket. Keep to one side of it")
   }
 
+  if (index == 0 and item.pieces is [:separator(_), ..])
+      or (index == items.size - 1 and item.pieces is [.., :separator(_)]) {
+    fail input.error_at(
+      item.at,
+      `a separator can't begin or end a line. To print one there, escape it, as in [{name}\,]`,
+    )
+  }
+}
+
+// Refuses text that a missing field would leave behind, such as the brackets in `({region})`.
+fn check_fixed_text(input: scan.Scanner, items: [Item], index: Size) {
+  item = items[index]
   [:fixed(text)] = item.pieces else return
   touches_field = [index - 1, index + 1].any(beside => {
     items.get(beside) is some(other) and not other.is_bracketed and other.pieces is [:field(_)]

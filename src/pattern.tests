@@ -52,8 +52,13 @@ test "punctuation that could be stranded is a fault" {
     == `8: a missing field would leave "(" behind. Group it with its field, as in [#{unit}]`
   expect fault(`{name}様`).starts_with(`7: a missing field would leave "様" behind`)
   expect fault(`{a} + {b}`).starts_with(`5: a missing field would leave "+" behind`)
-  expect fault(`{name},`)
-    == `7: "," has nothing to separate. To print it, escape it in a group, as in [{name}\,]`
-  expect fault(`- {name}`).starts_with(`1: "- " has nothing to separate`)
   expect fault(each(`{city} [({region})]`, `[{name}様]`, `[{name}\,]`)) == "no fault"
+}
+
+test "a separator that would never be printed is a fault" {
+  at_edge = `a separator can't begin or end a line. To print one there, escape it, as in [{name}\,]`
+  expect fault(`{name},`) == "7: {at_edge}"
+  expect fault(each(`- {name}`, `[- {name}]`, `[{name},]`)) == "1: {at_edge}"
+  expect fault(each(`{city} [- {region}]`, `[{ab},] {region}`))
+    == "8: two separators meet at this bracket. Keep to one side of it"
 }
