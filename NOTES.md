@@ -17,3 +17,23 @@
 5. A missing field leaves no stray separator and no blank line.
 6. Tidying never changes the data, or the punctuation in it.
 7. An optional group is printed only when all of its fields have values.
+
+## Other rules that a user would notice
+- Space around a cell is dropped, and space inside it is kept. A cell with nothing visible in it is a
+  missing field, and a row of such cells is skipped.
+- An address is rejected if its country is missing or has no template, if its row has the wrong
+  number of cells, or if its label would have no field on it.
+- An address is rejected if a printed value holds a line break, a tab, another control character or
+  a mark that changes the direction of text.
+- Broken CSV quoting, or two columns with one name, stops the run.
+- A protected field in an optional group is left out with the group, like any other.
+- Accents count when names and abbreviations are matched. ß doesn't match SS, and Turkish İ and ı
+  don't match i and I, so those spellings need a name or an abbreviation of their own.
+- These are faults in a template:
+  - a separator at either end of a line that has fields, or on both sides of a bracket
+  - on such a line, fixed text outside a group that touches a field or has no letter or digit
+  - a short form that's empty, or isn't narrower than its long form
+  - `protect` or `in` naming a field that no line prints, and `in` naming a protected one
+  - a country or a limit that's given twice, and a template with no field
+- Every line that can't be parsed is reported at once. When they all parse, the first remaining
+  fault in each template is reported.

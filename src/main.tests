@@ -82,3 +82,23 @@ test "labels that couldn't be written are reported" with scenarios {
     expect process.wait_for_exit(1m) == 3
   })
 }
+
+const world: [u8] = embed "../examples/world.labels"
+const world_addresses: [u8] = embed "../examples/addresses.csv"
+
+test "the example in README.md" with scenarios {
+  with_tool(() => {
+    write_file("t", world)
+    write_file("a", world_addresses)
+    ran = run_command("print t a")
+    expect ran.exit_code == 1
+    expect ran.stdout.split_text("\n\n") == [
+      "Ann North\n1200 North Lakeshore Blvd\nChicago, IL 60610",
+      "Smith, Jones & Co.\n5 Elm Street, Apt 2B\nSalem, 97301",
+      "Jürgen Groß\nFriedrich-Ebert-Str. 17\n60327 Frankfurt am Main\nGERMANY",
+      "〒100-0005\n東京都千代田区丸の内1-2-3\n(株)さくら国際物流サービス\n山田 太郎 様\nJAPAN\n",
+    ]
+    expect ran.stderr.starts_with("a:6: rejected: line 3 is 37 columns wide")
+    expect ran.stderr.ends_with("4 labels printed, 1 address rejected\n")
+  })
+}
