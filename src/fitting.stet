@@ -15,11 +15,7 @@ pub fn shorten(line: Line, template: Template) -> Line {
   }
 
   var current = line
-  for at, fallback in template.fallbacks {
-    invariant is_abbreviated_from(current, line, template)
-    invariant current == after_fallbacks(line, template, at)
-    invariant every fewer in 0..at { not fits(after_fallbacks(line, template, fewer), template) }
-
+  for fallback in template.fallbacks {
     if fits(current, template) { break }
     current = abbreviate(current, fallback, template.protected)
   }

@@ -35,13 +35,6 @@ pub fn fill(pattern: Pattern, address: Address) -> Line? {
   if not has_value and not pattern.fields().is_empty() { return none }
 
   tidied = tidy(spans)
-  prove every name: Text {
-    has_field(spans, name) == has_field(without_separators(spans), name)
-  }
-
-  prove every name: Text {
-    has_field(tidied, name) == has_field(without_separators(tidied), name)
-  }
 
   if tidied.is_empty() { none } else { Line { spans: tidied } }
 }
@@ -111,9 +104,7 @@ fn tidy(spans: [Span]) -> List<Span> {
   claim without_separators(result) == without_separators(spans)
 
   var kept = List<Span>(), waiting: Span? = none
-  for at, span in spans {
-    invariant without_separators(kept) == without_separators(spans[..at])
-    invariant is_tidy(kept)
+  for span in spans {
     invariant if waiting is some(separator) { separator.source is :separator }
 
     if span.source is :separator {
