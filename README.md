@@ -99,15 +99,17 @@ stored as one character or two, and a Chinese, Japanese or Korean character take
 ## What's proved, and what's tested
 These are proved for the step that makes a label from a parsed template and an address:
 - The label is within the template's width and number of lines. (This is checked for every address,
-  and the proof is that no label gets past the check.) An address is only rejected as overflowing if
-  it still overflows after abbreviation.
+  and the proof is that no label gets past the check.)
+- An address is rejected only if it still overflows after abbreviation, has a character that can't
+  be printed, or has no field to print.
 - A field is on the label exactly when it has a value and so do the others in its group.
 - A protected field holds exactly the address's value.
 - Each line gets the template's abbreviations in order, and none once it fits.
-- No line begins or ends with a template's separator, has two in a row, or has nothing in it.
+- No line begins or ends with a template's separator, has two in a row, or is left with neither a
+  field nor fixed text.
 - Tidying drops only the template's separators, and never changes a value.
 
 The rest is only tested: reading templates and CSV, trimming cells, measuring width, which words and
-fields an abbreviation matches, which separator stays, the messages, and writing the labels out. Whole
-labels are compared with a separate, plain model on thousands of cases, and the built program is run
-on 100,000 addresses.
+fields an abbreviation matches, which separator stays, finding unprintable characters, joining a
+label's parts into text, the messages and the output. Whole labels are compared with a separate, plain
+model on thousands of cases, and the built program is run on 100,000 addresses.

@@ -43,6 +43,15 @@ pub fn make(template: Template, address: Address) -> Label {
       and (lines.size > template.max_lines or any line in lines { not fits(line, template) })
   }
 
+  // The other rejections are true of the address too.
+  claim if fails Rejection.empty {
+    every name: Text { not wants_field(template, address, name) }
+  }
+
+  claim if fails Rejection.unprintable(name, c) {
+    c.is_unsafe_to_print() and address.values.get(name) is some(value) and value.char_list().has(c)
+  }
+
   full_lines = fill_all(template, address)
   if not full_lines.any(line => line.has_value()) { fail Rejection.empty }
   if find_unprintable(full_lines) is some(rejection) { fail rejection }
