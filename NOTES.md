@@ -27,6 +27,10 @@
   a mark that changes the direction of text.
 - Broken CSV quoting, or two columns with one name, stops the run.
 - A protected field in an optional group is left out with the group, like any other.
+- A word ends at anything that isn't a letter or a digit, such as a hyphen or an apostrophe. A soft
+  hyphen or a word joiner doesn't end one.
+- A match in capitals gets the short form as it's written if the long form has no small letters, or
+  if capitals would save no room.
 - Accents count when names and abbreviations are matched. ß doesn't match SS, and Turkish İ and ı
   don't match i and I, so those spellings need a name or an abbreviation of their own.
 - These are faults in a template:

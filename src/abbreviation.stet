@@ -69,7 +69,11 @@ fn Abbreviation.replacement(self, matched: Str) -> Text {
 fn has_small_letters(text: Str) -> Bool { text.chars.any(c => unicode.upper_char(c) != c) }
 
 fn is_inside_word(graphemes: [Str], at: Int) -> Bool {
-  0 < at < graphemes.size
-    and graphemes[at - 1].chars.any(characters.is_letter_or_digit)
-    and graphemes[at].chars.any(characters.is_letter_or_digit)
+  is_word_part(graphemes[..at].last_where(grapheme => not is_joiner(grapheme)) else "")
+    and is_word_part(graphemes[at..].first_where(grapheme => not is_joiner(grapheme)) else "")
 }
+
+fn is_word_part(grapheme: Str) -> Bool { grapheme.chars.any(characters.is_letter_or_digit) }
+
+// A soft hyphen or a word joiner, which pasted text can have unseen in the middle of a word.
+fn is_joiner(grapheme: Str) -> Bool { grapheme is "\u{ad}" | "\u{2060}" | "\u{feff}" }

@@ -7,6 +7,13 @@ test "every whole word is replaced, and the punctuation around it stays" {
   expect applied("Street", "St", "Str") == "Str"
 }
 
+test "a soft hyphen or a word joiner doesn't end a word" {
+  joiner = each("\u{ad}", "\u{2060}", "\u{feff}", "\u{ad}\u{ad}")
+  expect applied("North", "N", "North{joiner}ampton") == "North{joiner}ampton"
+  expect applied("North", "N", "Ke{joiner}north") == "Ke{joiner}north"
+  expect applied("North", "N", "{joiner}North{joiner} Rd") == "{joiner}N{joiner} Rd"
+}
+
 test "a star lets a match be part of a word" {
   expect applied("*straße", "str.", "Hauptstraße, Hauptstraßen") == "Hauptstr., Hauptstraßen"
   expect applied("Sankt*", "St.", "Sanktgallen Unsankt") == "St.gallen Unsankt"
