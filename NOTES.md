@@ -38,6 +38,7 @@
   - on such a line, fixed text outside a group that touches a field or has no letter or digit
   - a short form that's empty, or isn't narrower than its long form
   - `protect` or `in` naming a field that no line prints, and `in` naming a protected one
+  - a line break other than LF or CR LF in the middle of a comment
   - a country or a limit that's given twice, and a template with no field
 - Every line that can't be parsed is reported at once. When they all parse, the first remaining
   fault in each template is reported.

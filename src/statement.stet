@@ -24,7 +24,18 @@ pub fn parse(line: Str) -> Statement? {
   text = line.replace("\t", " ")
   var input = scan.new(text.trim_end())
   skip_spaces(edit input)
-  if input.is_at_end() or input.peek() == '#' { return none }
+  if input.is_at_end() { return none }
+
+  if input.peek() == '#' {
+    // An editor may show what follows a stray CR as a line of its own, and it could be a `protect`.
+    for (at, c) in unicode.char_indices(text.trim_end()) {
+      if c.is_space() and c.is_unsafe_to_print() {
+        fail input.error_at(at, "this comment has an unusual line break in it. Type it again")
+      }
+    }
+
+    return none
+  }
 
   for (at, c) in unicode.char_indices(text) {
     if c.is_unsafe_to_print() { fail input.error_at(at, characters.describe_unprintable(c)) }

@@ -47,6 +47,12 @@ test "nothing may follow a statement" {
     == ["1: expected the end of the line. Put commas in a list, and quotes on a phrase"]
 }
 
+test "a statement can't hide in a comment" {
+  expect faults(start + "# Note{each("\r", "\u{b}", "\u{85}", "\u{2028}")}protect name")
+    == ["5: this comment has an unusual line break in it. Type it again"]
+  expect faults(start + "# A tab\t, a direction mark \u{200f} and a last CR\r\r\n") == []
+}
+
 test "a limit is a whole number, 1 or more" {
   expect faults("max-width {each("", "0", "-3", "2.5", "wide")}")
     == ["1: expected a whole number, 1 or more"]
