@@ -36,6 +36,7 @@
 - These are faults in a template:
   - a separator at either end of a line that has fields, or on both sides of a bracket
   - on such a line, fixed text outside a group that touches a field or has no letter or digit
+  - on such a line, fixed text with nothing visible in it, such as a zero-width space by itself
   - a short form that's empty, or isn't narrower than its long form
   - `protect` or `in` naming a field that no line prints, and `in` naming a protected one
   - a line break other than LF or CR LF in the middle of a comment

@@ -6,8 +6,11 @@ import unicode
 pub fn width(text: Str) -> Int { unicode.display_width(text) }
 
 // Returns true if printing `text` would leave no mark, as with a no-break or zero-width space.
-pub fn is_invisible(text: Str) -> Bool {
-  text.chars.all(c => c.is_space() or unicode.is_default_ignorable(c))
+pub fn is_invisible(text: Str) -> Bool { text.chars.all(is_blank) }
+
+// Unicode doesn't list the empty Braille cell or the annotation marks as ignorable.
+fn is_blank(c: Char) -> Bool {
+  c.is_space() or unicode.is_default_ignorable(c) or c is '\u{2800}' | '\u{fff9}'..='\u{fffb}'
 }
 
 pub fn is_letter_or_digit(c: Char) -> Bool { unicode.is_letter(c) or unicode.is_digit(c) }
@@ -27,4 +30,5 @@ expect width("Zürich") == 6
 expect width("Zu\u{308}rich") == 6
 expect width("東京") == 4
 expect is_invisible("") and is_invisible(" \u{a0}\u{200b}")
+expect is_invisible("\u{2800}\u{3164}\u{fff9}\u{fffb}")
 expect not is_invisible(" , ")

@@ -15,6 +15,10 @@ test "a label may reach both limits, and a missing line doesn't count" {
   expect outcome(small, "123456", "", "abcdef") == "123456\nabcdef"
 }
 
+test "a cell that shows nothing leaves no blank line" {
+  expect outcome(small, "a", each("\u{a0}", "\u{200b}", "\u{2800}", "\u{fff9}"), "c") == "a\nc"
+}
+
 test "accents take no room, and wide characters take two columns" {
   expect outcome(small, "Zürich", "Zu\u{308}rich") == "Zürich\nZu\u{308}rich"
   expect outcome(small, "東京都") == "東京都"

@@ -48,6 +48,7 @@ pub fn parse(edit input: scan.Scanner) -> Pattern {
   if items.any(item => item.pieces.any(piece => piece is :field(_))) {
     for index in 0..items.size {
       check_separators(input, items, index)
+      check_visible(input, items[index])
       check_fixed_text(input, items, index)
     }
 
@@ -141,6 +142,13 @@ fn check_separators(input: scan.Scanner, items: [Item], index: Size) {
       item.at,
       `a separator can't begin or end a line. To print one there, escape it, as in [{name}\,]`,
     )
+  }
+}
+
+// Refuses text that would keep the separator beside it with nothing to separate.
+fn check_visible(input: scan.Scanner, item: Item) {
+  if item.pieces.any(piece => piece is :fixed(text) and characters.is_invisible(text)) {
+    fail input.error_at(item.at, "there's an invisible character here. Type this part again")
   }
 }
 

@@ -62,3 +62,10 @@ test "a separator that would never be printed is a fault" {
   expect fault(each(`{city} [- {region}]`, `[{ab},] {region}`))
     == "8: two separators meet at this bracket. Keep to one side of it"
 }
+
+test "fixed text has to show" {
+  expect fault("\{a}{each("[, \{b} \u{200b}]", "\u{3164}")}\{c}")
+    == "4: there's an invisible character here. Type this part again"
+  expect fault("\{a}, \u{3164} \{b}").starts_with("6: there's an invisible character")
+  expect fault(each("[\{a}\u{200c}ها]", "To \u{200b} all")) == "no fault"
+}
