@@ -1,5 +1,5 @@
-// Compares the real thing, from the text of both files to the text of the label, with a plain model
-// of what README.md says. The model calls none of the program's code.
+// Compares the real thing, from the text of both files to the text of the label or the reasons for
+// its rejection, with a plain model of what README.md says. It calls none of the program's code.
 import random
 import ./batch
 import ./template_file
@@ -10,32 +10,56 @@ type Field = a | b | c
 type Slot = field(Field) | group(first: Field, second: Field) | word
 
 table Separator | text: Str | strength: Int {
+  nothing       | ""        | -1
   hyphen        | "-"       | 0
+  wide_comma    | "、"      | 0
   space         | " "       | 1
   comma         | ", "      | 2
   dash          | " - "     | 2
 }
 
+// Whether a separator is written inside the brackets of the slot on one side, if that's a group.
+type Place = between | in_left | in_right
+
+// A slot, and the separator before it.
+data Link { separator: Separator, place: Place, slot: Slot }
+
 table Word | text: Str {
   north    | "North"
   street   | "Street"
   str      | "Str"
+  small    | "north"
+  capitals | "NORTH STREET"
+  prefixed | "Highstreet"
+  suffixed | "Northam"
   accented | "Zu\u{308}rich,"
+  marked   | "North\u{308}"
+  wide     | "東京都港区"
   comma    | ","
+  tabbed   | "x\ty"
 }
 
-table Rule | long: Str | short: Str {
-  north    | "North"   | "N"
-  street   | "Street"  | "Str"
-  str      | "Str"     | "St"
+table Rule | long: Str      | short: Str {
+  north    | "North"        | "N"
+  street   | "Street"       | "Str"
+  str      | "Str"          | "St"
+  phrase   | "North Street" | "Nth St"
+  ending   | "*street"      | "st."
+  start    | "North*"       | "Nth"
+  wide     | "*東京都*"     | "東京"
 }
 
-data ModelLine { first: Slot, rest: List<(Separator, Slot)> } where rest.size <= 3
+// What a cell has around its value, or in place of one.
+table Padding | around: Str | alone: Str {
+  bare        | ""          | ""
+  spaces      | " \u{a0}"   | "\u{200b}"
+}
+
+data ModelLine { first: Slot, rest: List<Link> } where rest.size <= 3
 type Value = List<Word> where it.size <= 2
 type Width = Int where 4 <= it <= 30
-type Count = Int where 2 <= it <= 4
+type Count = Int where 1 <= it <= 4
 
-// The template begins with `line {a} {b} {c}`, so that every field may be named in it.
 data Case {
   lines: List<ModelLine>,
   rules: List<(Rule, Field?)>,
@@ -43,108 +67,229 @@ data Case {
   max_width: Width,
   max_lines: Count,
   values: [Value; 3],
-} where lines.size <= 3
+  padding: Padding,
+} where lines.size <= 4
 
+// ## The two files
+
+fn Slot.fields(self) -> List<Field> {
+  match self {
+    :field(field) => [field]
+    :group(first, second) => [first, second]
+    :word => []
+  }
+}
+
+fn ModelLine.slots(self) -> List<Slot> { [@first] + @rest.map(link => link.slot) }
+
+fn ModelLine.fields(self) -> List<Field> { @slots().flat_map(slot => slot.fields()) }
+
+// The separator after slot `at`. Fixed text outside a group may not touch a field.
+fn ModelLine.separator(self, at: Int) -> Separator {
+  is_by_word = @slots()[at] is :word or @slots()[at + 1] is :word
+  if @rest[at].separator is :nothing and is_by_word { :space } else { @rest[at].separator }
+}
+
+// The position of the group whose brackets hold the separator after slot `at`.
+fn ModelLine.owner(self, at: Int) -> Int? {
+  match @rest[at].place {
+    :in_left if @slots()[at] is :group(_, _) => at
+    :in_right if @slots()[at + 1] is :group(_, _) => at + 1
+    else => none
+  }
+}
+
+fn ModelLine.source(self) -> Text {
+  var text = ""
+  for at, slot in @slots() {
+    before = if at > 0 and @owner(at - 1) == at { @separator(at - 1).text } else { "" }
+    after = if at < @rest.size and @owner(at) == at { @separator(at).text } else { "" }
+    text.add(match slot {
+      :field(field) => "\{{field.name}}"
+      :group(first, second) => "[{before}Apt \{{first.name}}/\{{second.name}}{after}]"
+      :word => "North"
+    })
+
+    if at < @rest.size and @owner(at) is none { text.add(@separator(at).text) }
+  }
+
+  text
+}
+
+// A template has to print some field, and every field that it names.
 fn Case.all_lines(self) -> List<ModelLine> {
-  first = ModelLine { first: :field(:a), rest: [(:space, :field(:b)), (:space, :field(:c))] }
-  [first] + @lines
+  named = [Field.a] + ([@protected] + @rules.map(((_, only)) => only)).filter_map(field => field)
+  absent = Field.all.filter(field => {
+    named.has(field) and not @lines.any(line => line.fields().has(field))
+  })
+
+  first = absent.first() else return @lines
+  rest = absent[1..].map(field => Link { separator: :space, place: :between, slot: :field(field) })
+  [ModelLine { first: :field(first), rest }] + @lines
 }
 
 fn Case.allowed_rules(self) -> List<(Rule, Field?)> {
   @rules.filter(((_, only)) => only is none or only != @protected)
 }
 
-fn Slot.source(self) -> Text {
-  match self {
-    :field(field) => "\{{field.name}}"
-    :group(first, second) => "[Apt \{{first.name}}/\{{second.name}}]"
-    :word => "North"
-  }
-}
-
 fn Case.template(self) -> Text {
   var text = "country XX\nmax-width {@max_width}\nmax-lines {@max_lines}"
   if @protected is some(field) { text.add("\nprotect {field.name}") }
-  for line in @all_lines() {
-    text.add("\nline {line.first.source()}")
-    for (separator, slot) in line.rest { text.add("{separator.text}{slot.source()}") }
-  }
-
+  for line in @all_lines() { text.add("\nline {line.source()}") }
   for (rule, only) in @allowed_rules() {
-    text.add("\nabbreviate {rule.long} to {rule.short}")
+    text.add("\nabbreviate \"{rule.long}\" to \"{rule.short}\"")
     if only is some(field) { text.add(" in {field.name}") }
   }
 
   text
 }
 
-// The field's text after the first `count` rules.
-fn Case.value(self, field: Field, count: Int) -> Text {
-  var words: List<Text> = @values[Int(field)].map(word => "{word.text}")
-  for (rule, only) in @allowed_rules()[..count] {
-    if field == @protected or (only is not none and only != field) { continue }
-    for edit word in words {
-      if word == rule.long { word = rule.short }
+fn Case.value(self, field: Field) -> Text { @values[Int(field)].map(word => word.text).join(" ") }
+
+fn Case.cell(self, field: Field) -> Text {
+  shown = if @value(field) == "" { "{@padding.alone}" } else { @value(field) }
+  "\"{@padding.around}{shown}{@padding.around}\""
+}
+
+// ## What they should give
+
+// These two only know the characters in the tables above.
+fn width(text: Str) -> Int {
+  text.char_list().sum(c => if c is '\u{308}' { 0 } else if Int(c) >= 0x3000 { 2 } else { 1 })
+}
+
+fn is_word_edge(beyond: u8?) -> Bool { beyond is none or beyond == ' ' or beyond == ',' }
+
+fn Rule.applied(self, text: Str) -> Text {
+  long = @long.replace("*", "").lower_ascii()
+  lower = text.lower_ascii()
+  var out = List<u8>(), at = 0
+  while at < text.size {
+    end = at + long.size
+    is_match = lower.bytes[at..].starts_with(long)
+      and not text.bytes[end..].starts_with("\u{308}")
+      and (@long.starts_with("*") or is_word_edge(text.get(at - 1)))
+      and (@long.ends_with("*") or is_word_edge(text.get(end)))
+
+    if is_match {
+      is_in_capitals = text.bytes[at..end] == long.upper_ascii().bytes
+      out.extend(if is_in_capitals { @short.upper_ascii() } else { "{@short}" })
+      at = end
+    } else {
+      out.push(text[at])
+      at += 1
     }
   }
 
-  words.join(" ")
+  out.into_text() else panic("only whole characters are replaced")
 }
 
-fn Case.slot(self, slot: Slot, count: Int) -> Text {
-  match slot {
-    :field(field) => @value(field, count)
-    :group(first, second) if @value(first, 0) == "" or @value(second, 0) == "" => ""
-    :group(first, second) => "Apt {@value(first, count)}/{@value(second, count)}"
-    :word => "North"
-  }
-}
+// A line as it's printed, and the text of each field in it.
+data Printed { text: Text, fields: List<(Field, Text)> }
 
-// The line's text after the first `count` rules, which is empty if the line is left out.
-fn Case.line(self, line: ModelLine, count: Int) -> Text {
-  slots = [line.first] + line.rest.map(((_, slot)) => slot)
-  with_fields = slots.filter(slot => slot is not :word)
-  if with_fields.size > 0 and with_fields.all(slot => @slot(slot, 0) == "") { return "" }
+fn Case.is_present(self, slot: Slot) -> Bool { slot.fields().all(field => @value(field) != "") }
 
-  var text = "", previous: Int? = none
+// `values` has each field's text.
+fn Case.printed(self, line: ModelLine, values: [Text]) -> Printed {
+  slots = line.slots()
+  var text = "", fields = List<(Field, Text)>(), previous: Int? = none
   for at, slot in slots {
-    if @slot(slot, 0) == "" { continue }
-    if previous is some(from) {
-      between = line.rest[from..at].map(((separator, _)) => separator)
-      strongest = between.last_where(one => between.all(other => other.strength <= one.strength))
-      text.add(strongest?.text else panic("slots have separators between them"))
+    if not @is_present(slot) { continue }
+
+    var strongest = Separator.nothing
+    for between in (previous else at)..at {
+      if line.owner(between) is some(owner) and not @is_present(slots[owner]) { continue }
+      separator = line.separator(between)
+      if separator.strength >= strongest.strength { strongest = separator }
     }
 
-    text.add(@slot(slot, count))
+    text.add(strongest.text)
+    text.add(match slot {
+      :field(field) => values[Int(field)]
+      :group(first, second) => "Apt {values[Int(first)]}/{values[Int(second)]}"
+      :word => "North"
+    })
+
+    fields.append(slot.fields().map(field => (field, values[Int(field)])))
     previous = at
   }
 
-  text
+  Printed { text, fields }
 }
 
-// The label, or none if the address has to be rejected.
-fn Case.label(self) -> Text? {
-  if @values.all(value => value.is_empty()) { return none }
-
-  var printed = List<Text>()
-  for line in @all_lines() {
-    if @line(line, 0) == "" { continue }
-    var tries = List<Text>()
-    for count in 0..=@allowed_rules().size { tries.push(@line(line, count)) }
-    printed.push(try tries.first_where(text => text.replace("\u{308}", "").size <= @max_width))
+fn Case.shortened(self, line: ModelLine) -> Printed {
+  var values: List<Text> = Field.all.map(field => @value(field))
+  for (rule, only) in @allowed_rules() {
+    if width(@printed(line, values).text) <= @max_width { break }
+    for field in Field.all {
+      if field != @protected and (only is none or only == field) {
+        values[Int(field)] = rule.applied(values[Int(field)])
+      }
+    }
   }
 
-  if printed.size > @max_lines { none } else { printed.join("\n") }
+  @printed(line, values)
 }
 
-fn expect_match(case: Case) {
-  cells = Field.all.map(field => "\"{case.value(field, 0)}\"").join(",")
-  var labels = List<Text?>()
-  batch.run(template_file.parse(case.template()), "country,a,b,c\nXX,{cells}", (_, outcome) => {
-    labels.push(if outcome is :printed(label) { label.text() } else { none })
+type Verdict = label(Text) | rejection(reasons: List<Text>)
+
+fn Case.verdict(self) -> Verdict {
+  lines = @all_lines()
+    .map(line => (line, @shortened(line)))
+    .filter(((line, printed)) => line.fields().is_empty() or not printed.fields.is_empty())
+    .map(((_, printed)) => printed)
+
+  fields = lines.flat_map(line => line.fields)
+  if fields.is_empty() {
+    return :rejection(["it has no value that the template for XX prints"])
+  }
+
+  if fields.first_where(((_, text)) => text.has('\t')) is some((field, _)) {
+    return :rejection(["in \{{field.name}}, a tab can't be printed on a label"])
+  }
+
+  var reasons = List<Text>(), texts: List<Text> = lines.map(line => line.text)
+  if lines.size > @max_lines {
+    texts.insert(@max_lines, "--- no room below here ---")
+    heading = "the label has {lines.size} lines, and XX allows {@max_lines}"
+    reasons.push(([heading] + texts).join("\n    "))
+  }
+
+  for at, line in lines {
+    if width(line.text) > @max_width { reasons.push(@too_wide(at + 1, line)) }
+  }
+
+  if reasons.is_empty() { :label(texts.join("\n")) } else { :rejection(reasons) }
+}
+
+fn Case.too_wide(self, number: Int, line: Printed) -> Text {
+  tried = if @allowed_rules().is_empty() { "" } else { " after trying every abbreviation" }
+  shares = line.fields.map(((field, text)) => {
+    note = if field == @protected { " and is protected" } else { "" }
+    "\{{field.name}} takes {width(text)}{note}"
   })
 
-  expect labels == [case.label()]
+  detail = if shares.is_empty() { "" } else { " ({shares.join(", ")})" }
+  [
+    "line {number} is {width(line.text)} columns wide{tried}, and XX allows {@max_width}{detail}",
+    line.text,
+    " ".repeat(@max_width).pad_end(width(line.text), '^'),
+  ].join("\n    ")
+}
+
+// ## The comparison
+
+fn expect_match(case: Case) {
+  cells = Field.all.map(field => case.cell(field)).join(",")
+  var verdicts = List<Verdict>()
+  batch.run(template_file.parse(case.template()), "country,a,b,c\nXX,{cells}", (_, outcome) => {
+    verdicts.push(match outcome {
+      :printed(label) => :label(label.text())
+      :rejected(reasons) => :rejection(reasons)
+    })
+  })
+
+  expect verdicts == [case.verdict()]
 }
 
 test "generated cases match the model" (case: Case) { expect_match(case) }
@@ -154,16 +299,23 @@ fn pick<T: Copy>(edit rng: random.Rng, choices: [T]) -> T { choices[rng.below(ch
 fn random_slot(edit rng: random.Rng) -> Slot {
   match rng.below(6) {
     0 => :word
-    1 => :group(pick(edit rng, Field.all), pick(edit rng, Field.all))
+    1 | 2 => :group(pick(edit rng, Field.all), pick(edit rng, Field.all))
     else => :field(pick(edit rng, Field.all))
+  }
+}
+
+fn random_link(edit rng: random.Rng) -> Link {
+  Link {
+    separator: pick(edit rng, Separator.all),
+    place: pick(edit rng, Place.all),
+    slot: random_slot(edit rng),
   }
 }
 
 fn random_line(edit rng: random.Rng) -> ModelLine {
   first = random_slot(edit rng)
   size = rng.below(4)
-  rest = List.filled_by(size, _ => (pick(edit rng, Separator.all), random_slot(edit rng)))
-  ModelLine { first, rest }
+  ModelLine { first, rest: List.filled_by(size, _ => random_link(edit rng)) }
 }
 
 fn random_value(edit rng: random.Rng) -> Value {
@@ -179,26 +331,36 @@ fn random_case(edit rng: random.Rng) -> Case {
     rules: List.filled_by(4, _ => (pick(edit rng, Rule.all), random_field(edit rng))),
     protected: random_field(edit rng),
     max_width: 10 + rng.below(21),
-    max_lines: 2 + rng.below(3),
+    max_lines: 1 + rng.below(4),
     values: [random_value(edit rng), random_value(edit rng), random_value(edit rng)],
+    padding: pick(edit rng, Padding.all),
   }
 }
 
 // Generated cases lean toward small values and the ends of ranges, so they seldom give a label that
-// only just fits. These are spread evenly, and the counts show that they reach each outcome.
+// only just fits. These are spread evenly, and the counts show that they reach each outcome, and
+// that each rule shapes some labels.
 test "thousands of busy cases match the model" {
-  var rng = random.new(1), plain = 0, abbreviated = 0, rejected = 0
-  for _ in 0..3000 {
+  set_time_limit(120s)
+  var rng = random.new(1), plain = 0, reasons = List<Text>(), needed = List<Rule>()
+  for _ in 0..6000 {
     case = random_case(edit rng)
     expect_match(case)
-    if case.label() is none {
-      rejected += 1
-    } else if case.label() == (Case { ..case, rules: [] }).label() {
-      plain += 1
-    } else {
-      abbreviated += 1
+    match case.verdict() {
+      :rejection(given) => reasons.extend(given)
+      :label(_) if case.without(Rule.all).verdict() is :label(_) => plain += 1
+      :label(_) => {
+        needed.append(Rule.all.filter(rule => case.without([rule]).verdict() is :rejection(_)))
+      }
     }
   }
 
-  expect plain > 100 and abbreviated > 100 and rejected > 100
+  expect plain > 100 and needed.size > 100 and Rule.all.all(rule => needed.has(rule))
+  for kind in ["no value", "a tab", "the label has", "columns wide"] {
+    expect reasons.count(reason => reason.contains(kind)) > 100
+  }
+}
+
+fn Case.without(self, unused: [Rule]) -> Case {
+  Case { ..self, lines: @all_lines(), rules: @rules.filter(((rule, _)) => not unused.has(rule)) }
 }
