@@ -3,6 +3,7 @@ import ./address { Address }
 import ./characters
 import ./fitting { fits }
 import ./layout { Line }
+import ./pattern { Pattern }
 import ./template { Template }
 
 pub type Label { pub readonly lines: List<Line> }
@@ -32,6 +33,9 @@ pub fn make(template: Template, address: Address) -> Label {
       prints_field(result.lines, name) == wants_field(template, address, name)
     }
   }
+
+  // The lines are the template's, in its order, with their fixed text and separators.
+  claim if succeeds { follows_template(result.lines, template, address) }
 
   // Abbreviation is the only change that's made, and only an address that overflows is called one.
   claim if succeeds {
@@ -71,6 +75,11 @@ fn fill_all(template: Template, address: Address) -> List<Line> {
     prints_field(result, name) == wants_field(template, address, name)
   }
 
+  claim result.size == printed_patterns(template, address).size
+  claim every index, pattern in printed_patterns(template, address) {
+    layout.is_tidied_from(result[index].spans, layout.written(pattern, address))
+  }
+
   template.patterns.filter_map(pattern => layout.fill(pattern, address))
 }
 
@@ -78,6 +87,20 @@ fn shorten_all(lines: [Line], template: Template) -> List<Line> {
   claim every name: Text { prints_field(result, name) == prints_field(lines, name) }
 
   lines.map(line => fitting.shorten(line, template))
+}
+
+spec fn printed_patterns(template: Template, address: Address) -> [Pattern] {
+  template.patterns.filter(pattern => layout.is_printed(pattern, address))
+}
+
+spec fn follows_template(lines: [Line], template: Template, address: Address) -> Bool {
+  patterns = printed_patterns(template, address)
+  lines.size == patterns.size and every index, pattern in patterns {
+    any full: Line {
+      layout.is_tidied_from(full.spans, layout.written(pattern, address))
+        and fitting.is_abbreviated_from(lines[index], full, template)
+    }
+  }
 }
 
 spec fn prints_field(lines: [Line], name: Text) -> Bool {

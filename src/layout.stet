@@ -29,7 +29,12 @@ pub fn fill(pattern: Pattern, address: Address) -> Line? {
     (result is some(line) and has_field(line.spans, name)) == is_wanted(pattern, address, name)
   }
 
+  // The line is the pattern's complete groups, with nothing changed but their separators.
+  claim (result is not none) == is_printed(pattern, address)
+  claim if result is some(line) { is_tidied_from(line.spans, written(pattern, address)) }
+
   spans = pattern.groups.flat_map(group => fill_group(group, address))
+  prove spans == written(pattern, address)
   prove every name: Text { has_field(spans, name) == is_wanted(pattern, address, name) }
   has_value = spans.any(span => span.source is :field(_))
   if not has_value and not pattern.fields().is_empty() { return none }
@@ -50,6 +55,51 @@ pub spec fn is_tidy(spans: [Span]) -> Bool {
     if span.source is :separator {
       0 < index < spans.size - 1 and spans[index + 1].source is not :separator
     }
+  }
+}
+
+// Only separators are dropped, and nothing is changed, added or moved. Two things have a separator
+// between them exactly if they had any, and it's one of those that they had.
+pub spec fn is_tidied_from(tidied: [Span], spans: [Span]) -> Bool {
+  without_separators(tidied) == without_separators(spans)
+    and every index in 1..without_separators(spans).size {
+      is_one_of(gaps(tidied)[index], gaps(spans)[index])
+    }
+}
+
+spec fn is_one_of(kept: [Span], gap: [Span]) -> Bool {
+  if gap.is_empty() { kept.is_empty() } else { kept.size == 1 and gap.has(kept[0]) }
+}
+
+// The separators before each span that isn't one, and then those at the end.
+spec fn gaps(spans: [Span]) -> [[Span]] {
+  claim result.size == without_separators(spans).size + 1
+
+  last = spans.last() else return [[]]
+  before = gaps(spans[..spans.size - 1])
+  if last.source is not :separator { return before + [[]] }
+  before[..before.size - 1] + [before[before.size - 1] + [last]]
+}
+
+// Every piece of every group whose fields all have values, in the pattern's order.
+pub spec fn written(pattern: Pattern, address: Address) -> [Span] {
+  pattern.groups.flat_map(group => written_group(group, address))
+}
+
+spec fn written_group(group: Group, address: Address) -> [Span] {
+  if not is_complete(group, address) { return [] }
+
+  group.pieces.map(piece => match piece {
+    :field(name) => Span { source: :field(name), text: address.values.get(name) else "" }
+    :fixed(text) => Span { source: :fixed, text }
+    :separator(text) => Span { source: :separator, text }
+  })
+}
+
+// A line with fields is printed if any of them is, and a line of fixed text always is.
+pub spec fn is_printed(pattern: Pattern, address: Address) -> Bool {
+  any span in written(pattern, address) {
+    span.source is :field(_) or (span.source is :fixed and not pattern.has_fields())
   }
 }
 
@@ -81,6 +131,7 @@ fn fill_group(group: Group, address: Address) -> List<Span> {
   }
 
   claim every span in result { is_as_given(span, address) }
+  claim result == written_group(group, address)
 
   var spans = List<Span>()
   for piece in group.pieces { spans.push(fill_piece(piece, address) else return []) }
@@ -99,13 +150,29 @@ fn fill_piece(piece: Piece, address: Address) -> Span? {
 // Drops the separators at either end, and keeps the strongest one wherever several meet.
 fn tidy(spans: [Span]) -> List<Span> {
   claim is_tidy(result)
-
-  // Only separators are dropped, and nothing is changed, added or moved.
-  claim without_separators(result) == without_separators(spans)
+  claim is_tidied_from(result, spans)
+  claim result.is_empty() == every span in spans { span.source is :separator }
+  claim every span in result { spans.has(span) }
 
   var kept = List<Span>(), waiting: Span? = none
-  for span in spans {
-    invariant if waiting is some(separator) { separator.source is :separator }
+  for at, span in spans {
+    invariant if waiting is some(separator) {
+      separator.source is :separator and spans.has(separator)
+    }
+
+    invariant every other in kept { spans.has(other) }
+    invariant without_separators(kept) == without_separators(spans[..at])
+    invariant kept.is_empty() == without_separators(kept).is_empty()
+    invariant gaps(kept)[without_separators(kept).size].is_empty()
+    invariant if waiting is some(separator) {
+      gaps(spans[..at])[without_separators(kept).size].has(separator)
+    } else {
+      gaps(spans[..at])[without_separators(kept).size].is_empty()
+    }
+
+    invariant every index in 1..without_separators(kept).size {
+      is_one_of(gaps(kept)[index], gaps(spans[..at])[index])
+    }
 
     if span.source is :separator {
       is_weaker = waiting is some(other) and strength(span.text) < strength(other.text)

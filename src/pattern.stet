@@ -15,9 +15,28 @@ pub fn Piece.field_name(self) -> Text? {
   if self is :field(name) { name } else { none }
 }
 
-pub fn Group.fields(self) -> List<Text> { @pieces.filter_map(piece => piece.field_name()) }
+pub fn Group.fields(self) -> List<Text> {
+  claim every name: Text { result.has(name) == @pieces.has(:field(name)) }
+  claim result.is_empty() == every piece in @pieces { piece is not :field(_) }
 
-pub fn Pattern.fields(self) -> List<Text> { @groups.flat_map(group => group.fields()) }
+  @pieces.filter_map(piece => piece.field_name())
+}
+
+pub fn Pattern.fields(self) -> List<Text> {
+  claim every name: Text {
+    result.has(name) == @groups.any(group => group.pieces.has(:field(name)))
+  }
+
+  claim result.is_empty() == not @has_fields()
+
+  @groups.flat_map(group => group.fields())
+}
+
+pub spec fn Pattern.has_fields(self) -> Bool {
+  any group in @groups {
+    any piece in group.pieces { piece is :field(_) }
+  }
+}
 
 // A piece or a bracketed group, with the offset at which it starts.
 type Item { at: Size, pieces: List<Piece>, is_bracketed: Bool = false }
