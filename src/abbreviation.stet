@@ -9,6 +9,7 @@ pub type Abbreviation {
   may_follow_letters: Bool,
   may_precede_letters: Bool,
 }
+  claim @keys.size > 0
 
 pub table Flaw | message: Str {
   no_long_form | "a * needs some text beside it, as in *straße"
@@ -18,6 +19,11 @@ pub table Flaw | message: Str {
 
 // A * at either end of `phrase` lets it match part of a word on that side.
 pub fn Abbreviation.new(phrase: Str, short: Str) -> Abbreviation {
+  claim if succeeds { result.short == short }
+  claim if succeeds {
+    result.keys == characters.graphemes(result.long).map(grapheme => unicode.name_key(grapheme))
+  }
+
   long = phrase.trim_prefix("*").trim_suffix("*")
   if characters.is_invisible(long) { fail Flaw.no_long_form }
   if long.has('*') or short.has('*') { fail Flaw.star_inside }
@@ -25,7 +31,7 @@ pub fn Abbreviation.new(phrase: Str, short: Str) -> Abbreviation {
 
   Abbreviation {
     long,
-    keys: unicode.graphemes(long).map(grapheme => unicode.name_key(grapheme)),
+    keys: characters.graphemes(long).map(grapheme => unicode.name_key(grapheme)),
     short,
     may_follow_letters: phrase.starts_with("*"),
     may_precede_letters: phrase.ends_with("*"),
@@ -35,18 +41,27 @@ pub fn Abbreviation.new(phrase: Str, short: Str) -> Abbreviation {
 // Replaces every match in `text`, and keeps the rest of it byte for byte. Whole graphemes are
 // compared, so that a match can't take a letter and leave its accent.
 pub fn Abbreviation.apply(self, text: Str) -> Text {
-  graphemes = unicode.graphemes(text).list()
+  claim result == @rewritten(characters.graphemes(text), 0)
+
+  // A value that doesn't have the long form in it isn't touched.
+  claim if not @is_in(characters.graphemes(text)) { result == text }
+
+  graphemes = characters.graphemes(text)
   keys = graphemes.map(grapheme => unicode.name_key(grapheme))
   var shortened = "", at = 0
   while at < graphemes.size {
+    invariant shortened + @rewritten(graphemes, at) == @rewritten(graphemes, 0)
+    invariant if not @is_in(graphemes) { shortened == characters.joined(graphemes[..at]) }
+
     end = at + @keys.size
     is_match = end <= keys.size
       and keys[at..end] == @keys
       and (@may_follow_letters or not is_inside_word(graphemes, at))
       and (@may_precede_letters or not is_inside_word(graphemes, end))
 
+    prove is_match == @matches(graphemes, at)
     if is_match {
-      shortened.add(@replacement(graphemes[at..end].join("")))
+      shortened.add(@replacement(graphemes[at..end]))
       at = end
     } else {
       shortened.add(graphemes[at])
@@ -57,8 +72,35 @@ pub fn Abbreviation.apply(self, text: Str) -> Text {
   shortened
 }
 
+// The graphemes from `at` on, with the short form for each match, and all the others as they were.
+spec fn Abbreviation.rewritten(self, graphemes: [Str], at: Int) -> [u8] {
+  decreases graphemes.size - at
+
+  if not (0 <= at < graphemes.size) { return "" }
+  if not @matches(graphemes, at) { return graphemes[at].bytes + @rewritten(graphemes, at + 1) }
+  @replacement(graphemes[at..at + @keys.size]).bytes + @rewritten(graphemes, at + @keys.size)
+}
+
+spec fn Abbreviation.matches(self, graphemes: [Str], at: Int) -> Bool {
+  @is_spelled_at(graphemes, at)
+    and (@may_follow_letters or not is_inside_word(graphemes, at))
+    and (@may_precede_letters or not is_inside_word(graphemes, at + @keys.size))
+}
+
+spec fn Abbreviation.is_spelled_at(self, graphemes: [Str], at: Int) -> Bool {
+  0 <= at <= graphemes.size - @keys.size
+    and every index, key in @keys { unicode.name_key(graphemes[at + index]) == key }
+}
+
+spec fn Abbreviation.is_in(self, graphemes: [Str]) -> Bool {
+  any at in 0..graphemes.size { @is_spelled_at(graphemes, at) }
+}
+
 // Text in capitals stays in capitals, unless that would save no room, as when ß becomes SS.
-fn Abbreviation.replacement(self, matched: Str) -> Text {
+fn Abbreviation.replacement(self, graphemes: [Str]) -> Text {
+  claim result == @short or result == unicode.upper(@short)
+
+  matched = graphemes.join("")
   if has_small_letters(matched) or not has_small_letters(@long) { return @short }
 
   capitals = unicode.upper(@short)

@@ -13,6 +13,22 @@ fn is_blank(c: Char) -> Bool {
   c.is_space() or unicode.is_default_ignorable(c) or c is '\u{2800}' | '\u{fff9}'..='\u{fffb}'
 }
 
+// Splits `text` into the characters that a person sees, such as a letter with its accents.
+pub fn graphemes(text: Str) -> List<Str> {
+  claim joined(result) == text
+
+  var unread = unicode.graphemes(text), read_so_far = List<Str>()
+  while not unread.rest.is_empty() {
+    invariant joined(read_so_far) + unread.rest == text
+
+    read_so_far.push(unread.next() else panic("text that isn't empty has a grapheme"))
+  }
+
+  read_so_far
+}
+
+pub spec fn joined(parts: [Str]) -> [u8] { parts.flat_map(part => part.bytes) }
+
 pub fn is_letter_or_digit(c: Char) -> Bool { unicode.is_letter(c) or unicode.is_digit(c) }
 
 // Explains why a character that `is_unsafe_to_print` is refused.

@@ -1,8 +1,13 @@
 // Abbreviates a line until it fits.
+import ./characters
 import ./layout { Line, Span }
 import ./template { Fallback, Template }
 
-pub fn fits(line: Line, template: Template) -> Bool { line.width() <= template.max_width }
+pub fn fits(line: Line, template: Template) -> Bool {
+  claim result == (characters.width(line.text()) <= template.max_width)
+
+  line.width() <= template.max_width
+}
 
 // Applies the template's fallbacks in order, and stops as soon as the line fits. If it never does,
 // the result has had them all.
@@ -42,12 +47,28 @@ pub spec fn is_abbreviated_from(short: Line, long: Line, template: Template) -> 
 }
 
 fn abbreviate(line: Line, fallback: Fallback, protected: [Text]) -> Line {
+  claim result.spans.size == line.spans.size
+  claim every index, span in line.spans {
+    result.spans[index].source == span.source
+      and if may_change(fallback, span, protected) {
+        result.spans[index].text == fallback.abbreviation.apply(span.text)
+      } else {
+        result.spans[index].text == span.text
+      }
+  }
+
   Line {
     spans: line.spans.map(span => {
       if not applies_to(fallback, span, protected) { return span }
       Span { source: span.source, text: fallback.abbreviation.apply(span.text) }
     }),
   }
+}
+
+spec fn may_change(fallback: Fallback, span: Span, protected: [Text]) -> Bool {
+  span.source is :field(name)
+    and (every other in protected { other != name })
+    and (fallback.fields == [] or any other in fallback.fields { other == name })
 }
 
 fn applies_to(fallback: Fallback, span: Span, protected: [Text]) -> Bool {
