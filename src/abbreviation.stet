@@ -6,20 +6,26 @@ pub type Abbreviation {
   long: Text,
   keys: List<Text>,  // One for each character of `long`, as a person sees them.
   short: Text,
+  capitals: Text,  // `short` in capitals.
   may_follow_letters: Bool,
   may_precede_letters: Bool,
 }
   claim @keys.size > 0
+  claim characters.is_legible(@short) and characters.is_legible(@capitals)
 
 pub table Flaw | message: Str {
   no_long_form | "a * needs some text beside it, as in *straße"
   star_inside  | "a * can only go at the start or the end of the long form"
+  illegible    | "the abbreviation has to be visible text, with no control characters"
   not_shorter  | "the abbreviation has to be narrower than what it replaces"
 }
 
 // A * at either end of `phrase` lets it match part of a word on that side.
 pub fn Abbreviation.new(phrase: Str, short: Str) -> Abbreviation {
-  claim if succeeds { result.short == short }
+  claim if succeeds {
+    result.short == short and result.capitals == unicode.upper(short)
+  }
+
   claim if succeeds {
     result.keys == characters.graphemes(result.long).map(grapheme => unicode.name_key(grapheme))
   }
@@ -29,13 +35,21 @@ pub fn Abbreviation.new(phrase: Str, short: Str) -> Abbreviation {
   if long.has('*') or short.has('*') { fail Flaw.star_inside }
   if characters.width(short) >= characters.width(long) { fail Flaw.not_shorter }
 
+  capitals = unicode.upper(short)
+  if is_illegible(short) or is_illegible(capitals) { fail Flaw.illegible }
+
   Abbreviation {
     long,
     keys: characters.graphemes(long).map(grapheme => unicode.name_key(grapheme)),
     short,
+    capitals,
     may_follow_letters: phrase.starts_with("*"),
     may_precede_letters: phrase.ends_with("*"),
   }
+}
+
+fn is_illegible(text: Str) -> Bool {
+  characters.is_invisible(text) or characters.find_unprintable(text) is not none
 }
 
 // Replaces every match in `text`, and keeps the rest of it byte for byte. Whole graphemes are
@@ -45,6 +59,11 @@ pub fn Abbreviation.apply(self, text: Str) -> Text {
 
   // A value that doesn't have the long form in it isn't touched.
   claim if not @is_in(characters.graphemes(text)) { result == text }
+
+  claim if characters.is_legible(text) { characters.is_legible(result) } by {
+    characters.joined_text(characters.graphemes(text))
+    rewriting_keeps_legible(self, characters.graphemes(text), 0)
+  }
 
   graphemes = characters.graphemes(text)
   keys = graphemes.map(grapheme => unicode.name_key(grapheme))
@@ -61,7 +80,7 @@ pub fn Abbreviation.apply(self, text: Str) -> Text {
 
     prove is_match == @matches(graphemes, at)
     if is_match {
-      shortened.add(@replacement(graphemes[at..end]))
+      shortened.add(if @takes_capitals(graphemes[at..end]) { @capitals } else { @short })
       at = end
     } else {
       shortened.add(graphemes[at])
@@ -78,7 +97,10 @@ spec fn Abbreviation.rewritten(self, graphemes: [Str], at: Int) -> [u8] {
 
   if not (0 <= at < graphemes.size) { return "" }
   if not @matches(graphemes, at) { return graphemes[at].bytes + @rewritten(graphemes, at + 1) }
-  @replacement(graphemes[at..at + @keys.size]).bytes + @rewritten(graphemes, at + @keys.size)
+
+  end = at + @keys.size
+  form = if @takes_capitals(graphemes[at..end]) { @capitals } else { @short }
+  form.bytes + @rewritten(graphemes, end)
 }
 
 spec fn Abbreviation.matches(self, graphemes: [Str], at: Int) -> Bool {
@@ -96,15 +118,36 @@ spec fn Abbreviation.is_in(self, graphemes: [Str]) -> Bool {
   any at in 0..graphemes.size { @is_spelled_at(graphemes, at) }
 }
 
+proof fn rewriting_keeps_legible(rule: Abbreviation, graphemes: [Str], at: Int) {
+  require 0 <= at <= graphemes.size
+  decreases graphemes.size - at
+
+  spec text = rule.rewritten(graphemes, at)
+  claim is_utf8(text)
+  claim if graphemes.all(one => characters.is_printable(one)) { characters.is_printable(text) }
+  claim if any index in at..graphemes.size { characters.shows(graphemes[index]) } {
+    characters.shows(text)
+  }
+
+  if at < graphemes.size {
+    if rule.matches(graphemes, at) {
+      end = at + rule.keys.size
+      rewriting_keeps_legible(rule, graphemes, end)
+      characters.added_text(rule.short, rule.rewritten(graphemes, end))
+      characters.added_text(rule.capitals, rule.rewritten(graphemes, end))
+    } else {
+      rewriting_keeps_legible(rule, graphemes, at + 1)
+      characters.added_text(graphemes[at], rule.rewritten(graphemes, at + 1))
+    }
+  }
+}
+
 // Text in capitals stays in capitals, unless that would save no room, as when ß becomes SS.
-fn Abbreviation.replacement(self, graphemes: [Str]) -> Text {
-  claim result == @short or result == unicode.upper(@short)
-
+fn Abbreviation.takes_capitals(self, graphemes: [Str]) -> Bool {
   matched = graphemes.join("")
-  if has_small_letters(matched) or not has_small_letters(@long) { return @short }
-
-  capitals = unicode.upper(@short)
-  if characters.width(capitals) < characters.width(matched) { capitals } else { @short }
+  not has_small_letters(matched)
+    and has_small_letters(@long)
+    and characters.width(@capitals) < characters.width(matched)
 }
 
 // ß doesn't count, since people leave it in words that they write in capitals.

@@ -39,5 +39,14 @@ test "an abbreviation that can't work is refused" {
   expect Abbreviation("a*b", "a") fails :star_inside
   expect Abbreviation("*straße", "*str.") fails :star_inside
   expect Abbreviation(each("St", "S", "*St*"), "St") fails :not_shorter
+  expect Abbreviation("Street", each("", " ", "\u{200b}", "S\nt")) fails :illegible
   expect Abbreviation("abc", "東京") fails :not_shorter
+}
+
+test "no short form is refused because of its capitals" {
+  for code in u32(0)..0x2_0000 {
+    if Char.of(code) is some(c) and not is_illegible("{c}") {
+      expect not is_illegible(unicode.upper("{c}"))
+    }
+  }
 }

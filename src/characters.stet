@@ -6,12 +6,54 @@ import unicode
 pub fn width(text: Str) -> Int { unicode.display_width(text) }
 
 // Returns true if printing `text` would leave no mark, as with a no-break or zero-width space.
-pub fn is_invisible(text: Str) -> Bool { text.chars.all(is_blank) }
+pub fn is_invisible(text: Str) -> Bool {
+  claim result == not shows(text)
+
+  prove text.char_list().map(c => Int(c)) == utf8_chars(text)
+  prove shows(text) == any c in text.char_list() { not is_blank_code(Int(c)) }
+  text.chars.all(is_blank)
+}
 
 // Unicode doesn't list the empty Braille cell or the annotation marks as ignorable.
 fn is_blank(c: Char) -> Bool {
+  claim result == is_blank_code(Int(c))
+
   c.is_space() or unicode.is_default_ignorable(c) or c is '\u{2800}' | '\u{fff9}'..='\u{fffb}'
 }
+
+pub spec fn shows(text: [u8]) -> Bool {
+  any code in utf8_chars(text) { not is_blank_code(code) }
+}
+
+spec fn is_blank_code(code: Int) -> Bool {
+  code is 0x9..=0xd | 0x20 | 0x85 | 0xa0 | 0x1680 | 0x2000..=0x200a | 0x2028 | 0x2029 | 0x202f
+    or code is 0x205f | 0x2800 | 0x3000 | 0xfff9..=0xfffb
+    or unicode.is_default_ignorable_spec(code)
+}
+
+// Returns the first character that would take room that its width doesn't show, as a line break or
+// a tab does, or that would reorder the text around it.
+pub fn find_unprintable(text: Str) -> Char? {
+  claim if result is some(c) {
+    c.is_unsafe_to_print() and text.char_list().has(c)
+  } else {
+    is_printable(text)
+  }
+
+  text.chars.first_where(c => c.is_unsafe_to_print())
+}
+
+pub spec fn is_printable(text: [u8]) -> Bool {
+  every code in utf8_chars(text) { not is_control_code(code) }
+}
+
+// The control characters, the separators of lines and paragraphs, and the marks of direction.
+spec fn is_control_code(code: Int) -> Bool {
+  code is 0..=0x1f | 0x7f..=0x9f | 0x2028 | 0x2029
+    or code is 0x61c | 0x200e | 0x200f | 0x202a..=0x202e | 0x2066..=0x2069
+}
+
+pub spec fn is_legible(text: [u8]) -> Bool { shows(text) and is_printable(text) }
 
 // Splits `text` into the characters that a person sees, such as a letter with its accents.
 pub fn graphemes(text: Str) -> List<Str> {
@@ -28,6 +70,29 @@ pub fn graphemes(text: Str) -> List<Str> {
 }
 
 pub spec fn joined(parts: [Str]) -> [u8] { parts.flat_map(part => part.bytes) }
+
+pub proof fn added_text(left: [u8], right: [u8]) {
+  require is_utf8(left), is_utf8(right)
+
+  claim is_utf8(left + right)
+  claim shows(left + right) == (shows(left) or shows(right))
+  claim is_printable(left + right) == (is_printable(left) and is_printable(right))
+
+  utf8_join(left, right)
+  utf8_chars_join(left, right)
+}
+
+pub proof fn joined_text(parts: [Str]) {
+  claim is_utf8(joined(parts))
+  claim shows(joined(parts)) == any part in parts { shows(part) }
+  claim is_printable(joined(parts)) == every part in parts { is_printable(part) }
+
+  if parts.last() is some(last) {
+    joined_text(parts[..parts.size - 1])
+    prove joined(parts) == joined(parts[..parts.size - 1]) + last
+    added_text(joined(parts[..parts.size - 1]), last)
+  }
+}
 
 pub fn is_letter_or_digit(c: Char) -> Bool { unicode.is_letter(c) or unicode.is_digit(c) }
 
