@@ -22,6 +22,7 @@ fn is_blank(c: Char) -> Bool {
 }
 
 pub spec fn shows(text: [u8]) -> Bool {
+  opaque
   any code in utf8_chars(text) { not is_blank_code(code) }
 }
 
@@ -44,6 +45,7 @@ pub fn find_unprintable(text: Str) -> Char? {
 }
 
 pub spec fn is_printable(text: [u8]) -> Bool {
+  opaque
   every code in utf8_chars(text) { not is_control_code(code) }
 }
 

@@ -13,6 +13,7 @@ pub fn fits(line: Line, template: Template) -> Bool {
 // the result has had them all.
 pub fn shorten(line: Line, template: Template) -> Line {
   claim is_abbreviated_from(result, line, template)
+  claim if line.is_legible() { result.is_legible() }
   claim any count in 0..=template.fallbacks.size {
     result == after_fallbacks(line, template, count)
       and (fits(result, template) or count == template.fallbacks.size)
@@ -48,6 +49,7 @@ pub spec fn is_abbreviated_from(short: Line, long: Line, template: Template) -> 
 
 fn abbreviate(line: Line, fallback: Fallback, protected: [Text]) -> Line {
   claim result.spans.size == line.spans.size
+  claim if line.is_legible() { result.is_legible() }
   claim every index, span in line.spans {
     result.spans[index].source == span.source
       and if may_change(fallback, span, protected) {

@@ -7,6 +7,15 @@ import ./pattern { Pattern }
 import ./template { Template }
 
 pub type Label { pub readonly lines: List<Line> }
+  claim @lines.size > 0
+
+  // A separator stands between two things that can be seen.
+  claim every line in @lines {
+    line.is_legible() and line.spans.size > 0 and layout.is_tidy(line.spans)
+  }
+
+  // No line is blank, or has a control character.
+  claim every line in @lines { characters.is_legible(line.joined()) }
 
 pub type Rejection =
   | overflow(List<Line>)  // The abbreviated lines, of which some are too wide or too many.
@@ -17,10 +26,6 @@ pub fn make(template: Template, address: Address) -> Label {
   claim if succeeds { result.lines.size <= template.max_lines }
   claim if succeeds {
     every line in result.lines { characters.width(line.text()) <= template.max_width }
-  }
-
-  claim if succeeds {
-    every line in result.lines { line.spans.size > 0 and layout.is_tidy(line.spans) }
   }
 
   claim if succeeds {
@@ -52,17 +57,25 @@ pub fn make(template: Template, address: Address) -> Label {
     every name: Text { not wants_field(template, address, name) }
   }
 
+  claim if fails Rejection.unprintable(name, _) { wants_field(template, address, name) }
   claim if fails Rejection.unprintable(name, c) {
     c.is_unsafe_to_print() and address.values.get(name) is some(value) and value.char_list().has(c)
   }
 
   full_lines = fill_all(template, address)
   if not full_lines.any(line => line.has_value()) { fail Rejection.empty }
-  if find_unprintable(full_lines) is some(rejection) { fail rejection }
+  if find_unprintable(full_lines) is some((name, c)) { fail Rejection.unprintable(name, c) }
 
   lines = shorten_all(full_lines, template)
   if lines.size > template.max_lines or not lines.all(line => fits(line, template)) {
     fail Rejection.overflow(lines)
+  }
+
+  prove every line in full_lines { line.is_legible() }
+  prove every line in lines { line.is_legible() }
+  prove every line in lines { line.spans.size > 0 and layout.is_tidy(line.spans) }
+  prove every line in lines { characters.is_legible(line.joined()) } by {
+    layout.text_is_legible(line)
   }
 
   Label { lines }
@@ -80,11 +93,21 @@ fn fill_all(template: Template, address: Address) -> List<Line> {
     layout.is_tidied_from(result[index].spans, layout.written(pattern, address))
   }
 
+  claim every line in result { line.spans.size > 0 and layout.is_tidy(line.spans) }
+  claim every line in result {
+    every span in line.spans { layout.is_as_given(span, address) and layout.is_sound(span) }
+  }
+
   template.patterns.filter_map(pattern => layout.fill(pattern, address))
 }
 
 fn shorten_all(lines: [Line], template: Template) -> List<Line> {
   claim every name: Text { prints_field(result, name) == prints_field(lines, name) }
+  claim result.size == lines.size
+  claim every index, line in lines {
+    fitting.is_abbreviated_from(result[index], line, template)
+      and (result[index].is_legible() or not line.is_legible())
+  }
 
   lines.map(line => fitting.shorten(line, template))
 }
@@ -119,14 +142,25 @@ spec fn keeps_protected_fields(line: Line, template: Template, address: Address)
   }
 }
 
-// A line break or a tab in a value would take room that its width doesn't show.
-fn find_unprintable(lines: [Line]) -> Rejection? {
+fn find_unprintable(lines: [Line]) -> (Text, Char)? {
+  claim if result is some((name, c)) {
+    c.is_unsafe_to_print() and any line in lines {
+      any span in line.spans { span.source == :field(name) and span.text.char_list().has(c) }
+    }
+  }
+
+  claim if result is none {
+    every line in lines {
+      every span in line.spans {
+        span.source is not :field(_) or characters.is_printable(span.text)
+      }
+    }
+  }
+
   for line in lines {
     for span in line.spans {
       :field(name) = span.source else continue
-      for c in span.text.chars {
-        if c.is_unsafe_to_print() { return :unprintable(name, c) }
-      }
+      if characters.find_unprintable(span.text) is some(c) { return (name, c) }
     }
   }
 

@@ -11,7 +11,46 @@ pub data Span { source: Source, text: Text }
 
 pub data Line { spans: List<Span> }
 
-pub fn Line.text(self) -> Text { @spans.map(span => span.text).join("") }
+pub fn Line.text(self) -> Text {
+  claim result == @joined()
+
+  var text = ""
+  for span in @spans { text.add(span.text) }
+  text
+}
+
+pub spec fn Line.joined(self) -> [u8] { @spans.flat_map(span => span.text.bytes) }
+
+// Nothing in the line is a control character, and all but its separators can be seen.
+pub spec fn Line.is_legible(self) -> Bool {
+  every span in @spans {
+    characters.is_printable(span.text)
+      and (span.source is :separator or characters.shows(span.text))
+  }
+}
+
+pub proof fn text_is_legible(line: Line) {
+  require line.is_legible(), is_tidy(line.spans), line.spans.size > 0
+
+  claim is_utf8(line.joined()) and characters.is_legible(line.joined())
+
+  text_of_spans(line.spans)
+  prove characters.shows(line.spans[0].text)
+}
+
+proof fn text_of_spans(spans: [Span]) {
+  spec text = spans.flat_map(span => span.text.bytes)
+  claim is_utf8(text)
+  claim characters.shows(text) == any span in spans { characters.shows(span.text) }
+  claim characters.is_printable(text) == every span in spans { characters.is_printable(span.text) }
+
+  if spans.last() is some(last) {
+    before = spans[..spans.size - 1]
+    text_of_spans(before)
+    prove text == before.flat_map(span => span.text.bytes) + last.text
+    characters.added_text(before.flat_map(span => span.text.bytes), last.text)
+  }
+}
 
 pub fn Line.width(self) -> Int { characters.width(@text()) }
 
@@ -22,6 +61,10 @@ pub fn fill(pattern: Pattern, address: Address) -> Line? {
   claim if result is some(line) { is_tidy(line.spans) and line.spans.size > 0 }
   claim if result is some(line) {
     every span in line.spans { is_as_given(span, address) }
+  }
+
+  claim if result is some(line) {
+    every span in line.spans { is_sound(span) }
   }
 
   // A field is printed if, and only if, it's in a group whose fields all have values.
@@ -47,6 +90,12 @@ pub fn fill(pattern: Pattern, address: Address) -> Line? {
 // A field's span holds the whole of its value.
 pub spec fn is_as_given(span: Span, address: Address) -> Bool {
   if span.source is :field(name) { address.values.get(name) == span.text } else { true }
+}
+
+// All but a separator can be seen, and only a field can have a control character.
+pub spec fn is_sound(span: Span) -> Bool {
+  (span.source is :separator or characters.shows(span.text))
+    and (span.source is :field(_) or characters.is_printable(span.text))
 }
 
 // Every separator stands between two things that aren't separators.
@@ -132,6 +181,9 @@ fn fill_group(group: Group, address: Address) -> List<Span> {
 
   claim every span in result { is_as_given(span, address) }
   claim result == written_group(group, address)
+  claim if group.pieces.all(piece => pattern.is_sound(piece)) {
+    every span in result { is_sound(span) }
+  }
 
   var spans = List<Span>()
   for piece in group.pieces { spans.push(fill_piece(piece, address) else return []) }

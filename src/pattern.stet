@@ -9,7 +9,19 @@ pub type Piece = field(Text) | fixed(Text) | separator(Text)
 // Pieces that are printed together or not at all. A piece outside brackets is a group by itself.
 pub data Group { pieces: List<Piece> }
 
-pub data Pattern { groups: List<Group> }
+pub type Pattern { pub readonly groups: List<Group> }
+  claim every group in @groups {
+    every piece in group.pieces { is_sound(piece) }
+  }
+
+// Fixed text shows, and none of the template's own text has a control character.
+pub spec fn is_sound(piece: Piece) -> Bool {
+  match piece {
+    :field(_) => true
+    :fixed(text) => characters.is_legible(text)
+    :separator(text) => characters.is_printable(text)
+  }
+}
 
 pub fn Piece.field_name(self) -> Text? {
   if self is :field(name) { name } else { none }
@@ -65,9 +77,13 @@ pub fn parse(edit input: scan.Scanner) -> Pattern {
   }
 
   if items.any(item => item.pieces.any(piece => piece is :field(_))) {
-    for index in 0..items.size {
+    for index, item in items {
+      invariant every done in items[..index] {
+        every piece in done.pieces { is_sound(piece) }
+      }
+
       check_separators(input, items, index)
-      check_visible(input, items[index])
+      check_characters(input, item)
       check_fixed_text(input, items, index)
     }
 
@@ -80,7 +96,9 @@ pub fn parse(edit input: scan.Scanner) -> Pattern {
     fail input.error_at(start, "this line has nothing to print, and a label has no blank lines")
   }
 
-  Pattern { groups: [Group { pieces: [:fixed(text)] }] }
+  whole = Item { at: start, pieces: [:fixed(text)] }
+  check_characters(input, whole)
+  Pattern { groups: [Group { pieces: whole.pieces }] }
 }
 
 fn Piece.text(self) -> Text {
@@ -164,10 +182,20 @@ fn check_separators(input: scan.Scanner, items: [Item], index: Size) {
   }
 }
 
-// Refuses text that would keep the separator beside it with nothing to separate.
-fn check_visible(input: scan.Scanner, item: Item) {
-  if item.pieces.any(piece => piece is :fixed(text) and characters.is_invisible(text)) {
-    fail input.error_at(item.at, "there's an invisible character here. Type this part again")
+// Invisible text would keep the separator beside it with nothing to separate.
+fn check_characters(input: scan.Scanner, item: Item) {
+  claim if succeeds {
+    every piece in item.pieces { is_sound(piece) }
+  }
+
+  for piece in item.pieces {
+    if characters.find_unprintable(piece.text()) is some(c) {
+      fail input.error_at(item.at, characters.describe_unprintable(c))
+    }
+
+    if piece is :fixed(text) and characters.is_invisible(text) {
+      fail input.error_at(item.at, "there's an invisible character here. Type this part again")
+    }
   }
 }
 

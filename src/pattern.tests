@@ -69,3 +69,9 @@ test "fixed text has to show" {
   expect fault("\{a}, \u{3164} \{b}").starts_with("6: there's an invisible character")
   expect fault(each("[\{a}\u{200c}ها]", "To \u{200b} all")) == "no fault"
 }
+
+test "a pattern can't hold a control character" {
+  expect fault("\{a}\n\{b}") == "4: a line break can't be printed on a label"
+  expect fault(each("[a\u{1b}\{b}]", "a\u{1b}b"))
+    == "1: the control character U+001B can't be printed on a label"
+}
