@@ -5,28 +5,26 @@ import unicode
 import ./address { Address }
 import ./characters
 import ./explanation
-import ./label { Label }
+import ./label
+import ./report { Outcome, Report }
 import ./template { Template, Templates }
 
 const country_column = "country"
 const separators: List<csv.Separator> = [',', ';', '\t']
 
-pub type Outcome = printed(Label) | rejected(reasons: List<Text>)
-
 // A fault that stops the whole run, since no label from the file could be trusted.
 pub data BadFile { line_number: Int, message: Text }
 
-// Calls `handle` for each address, in order, with the line of the file on which it starts.
-pub fn run(templates: Templates, text: Str, handle: fn(Int, Outcome)) {
+pub fn run(templates: Templates, text: Str) -> Report {
   var (reader, columns) = read_header(text)
   header_line = reader.line
-  var checked_countries = Set<Text>()
+  var report = Report(), checked_countries = Set<Text>()
   while next_row(edit reader) {
     // A spreadsheet saves an empty row as a line of commas.
     if reader.row.all(cell => characters.is_invisible(cell)) { continue }
 
     (template, address) = match_row(templates, columns, reader.row) catch Unmatched { reason } {
-      handle(reader.line, :rejected([reason]))
+      report.add(reader.line, :rejected([reason]))
       continue
     }
 
@@ -36,8 +34,10 @@ pub fn run(templates: Templates, text: Str, handle: fn(Int, Outcome)) {
       :rejected(explanation.explain(rejection, template))
     }
 
-    handle(reader.line, outcome)
+    report.add(reader.line, outcome)
   }
+
+  report
 }
 
 // Returns a reader that has read the first row, and the keys of the column names in it. The

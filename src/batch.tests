@@ -11,51 +11,50 @@ const templates_text = `
     line {name} {cedex} {bp} {cedex}
   `
 
-// Returns a line for each address, and one for a fault that stops the run.
+// Returns the labels and then the rejections, or else the fault that stops the run.
 fn outcomes(text: Str) -> List<Text> {
-  var lines = List<Text>()
-  run(template_file.parse(templates_text), text, (line_number, outcome) => match outcome {
-    :printed(made) => lines.push("{line_number}: {made.text()}")
-    :rejected(reasons) => lines.push("{line_number}: rejected: {reasons.join("; ")}")
-  }) catch BadFile { line_number, message } {
-    lines.push("{line_number}: stopped: {message}")
+  made = run(template_file.parse(templates_text), text) catch BadFile { line_number, message } {
+    return ["{line_number}: stopped: {message}"]
   }
 
-  lines
+  labels: List<Text> =
+    made.sheet.lines().filter_map(line => if line == "" { none } else { "{line}" })
+  labels + made.rejections.map(one => "{one.line_number}: rejected: {one.reasons.join("; ")}")
 }
 
 test "names of columns and countries match whatever their case" {
   expect outcomes("\u{feff}Name, ZIP Code ,COUNTRY\r\n\"A, B\",1, us\r\nC,,united-states\r\n")
-    == ["2: A, B, 1", "3: C"]
+    == ["A, B, 1", "C"]
 }
 
 test "cells may be separated by commas, semicolons or tabs" {
   text = "\"name\"|\"zip code\"|country\nA|1|US".replace("|", each(",", ";", "\t"))
-  expect outcomes(text) == ["2: A, 1"]
+  expect outcomes(text) == ["A, 1"]
 }
 
 test "empty rows and columns that no template prints are ignored" {
   expect outcomes("name,zip code,country,note,,\n\n,,,,,\nA,1,US,\"x\ny\",,\nB,2,US,,,")
-    == ["4: A, 1", "6: B, 2"]
+    == ["A, 1", "B, 2"]
+  expect outcomes("name,zip code,country,note,,\n\n,,,,,\nA,1,,\"x\ny\",,\nB,2,,,,")
+    == ["4: rejected: it has no country", "6: rejected: it has no country"]
   expect outcomes("country\n") == []
 }
 
 test "a bad row is rejected, and the rows after it are printed" {
   expect outcomes("name,zip code,country\nA,B,1,US\nA\nA,1,\nA,1,\"M\nars\"\n,,US\nA,1,US") == [
+    "A, 1",
     "2: rejected: it has 4 cells, and the first row has 3",
     "3: rejected: it has 1 cell, and the first row has 3",
     "4: rejected: it has no country",
     "5: rejected: there's no template for the country \"M\u{fffd}ars\"",
     "7: rejected: it has no value that the template for US prints",
-    "8: A, 1",
   ]
 }
 
 test "a field with no column stops the run, if its template is used" {
-  expect outcomes("name,zip code,country\nA,1,US\nB,2,FR\nC,3,US") == [
-    "2: A, 1",
-    `1: stopped: there's no column for {cedex}, {bp}, which the template for FR prints`,
-  ]
+  expect outcomes("name,zip code,country\nA,1,US") == ["A, 1"]
+  expect outcomes("name,zip code,country\nA,1,US\nB,2,FR\nC,3,US")
+    == [`1: stopped: there's no column for {cedex}, {bp}, which the template for FR prints`]
 }
 
 test "a bad header or broken quoting stops the run" {

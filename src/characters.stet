@@ -96,6 +96,18 @@ pub proof fn joined_text(parts: [Str]) {
   }
 }
 
+pub proof fn is_one_line(text: Str) {
+  require is_printable(text)
+
+  claim not text.has('\n')
+
+  if text.find('\n') is some(at) {
+    utf8_chars_cut(text, at)
+    prove utf8_chars(text.bytes[at..])[0] == 10
+    prove utf8_chars(text).has(10)
+  }
+}
+
 pub fn is_letter_or_digit(c: Char) -> Bool { unicode.is_letter(c) or unicode.is_digit(c) }
 
 // Explains why a character that `is_unsafe_to_print` is refused.

@@ -81,7 +81,25 @@ pub fn make(template: Template, address: Address) -> Label {
   Label { lines }
 }
 
-pub fn Label.text(self) -> Text { @lines.map(line => line.text()).join("\n") }
+pub fn Label.text(self) -> Text {
+  // Whoever reads the text sees exactly the lines that were measured.
+  claim result.parts('\n') == @texts()
+
+  var text = ""
+  for index, line in @lines {
+    invariant if index == 0 { text == "" } else { text.parts('\n') == @texts()[..index] }
+
+    line_text = line.text()
+    proof characters.is_one_line(line_text)
+    proof parts_join(text, '\n', line_text)
+    if index > 0 { text.add("\n") }
+    text.add(line_text)
+  }
+
+  text
+}
+
+pub spec fn Label.texts(self) -> [[u8]] { @lines.map(line => line.joined()) }
 
 fn fill_all(template: Template, address: Address) -> List<Line> {
   claim every name: Text {

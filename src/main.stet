@@ -51,29 +51,33 @@ fn load_templates(file: cli.File) -> Templates {
 // Nothing is printed until the whole file has been read, so that a run that stops on a bad file can
 // be repeated without printing any label twice.
 fn print_labels(templates: Templates, file: cli.FileOrDash) -> u8 {
+  claim if succeeds {
+    any batch.run(used, _) returned report {
+      used == templates
+        and io.printed() == report.sheet
+        and result == if report.rejections.is_empty() { 0 } else { 1 }
+    }
+  }
+
+  claim before io.write_stdout(_) { batch.run returned _ }
+
   name = if file.path() is none { "standard input" } else { file.text() }
   text = read_text(file.path(), name)
-  var sheet = "", complaints = List<Text>(), printed = 0, rejected = 0
-  batch.run(templates, text, (line_number, outcome) => match outcome {
-    :printed(label) => {
-      if printed > 0 { sheet.add("\n") }
-      sheet.add("{label.text()}\n")
-      printed += 1
-    }
-    :rejected(reasons) => {
-      for reason in reasons { complaints.push("{name}:{line_number}: rejected: {reason}") }
-      rejected += 1
-    }
-  }) catch e {
+  report = batch.run(templates, text) catch e {
     fail Failure.bad_input("{name}:{e.line_number}: {e.message}")
   }
 
-  write(sheet)
-  if rejected == 0 { return 0 }
+  write(report.sheet)
+  if report.rejections.is_empty() { return 0 }
 
-  for complaint in complaints { io.print_error(complaint) }
-  addresses = rejected.with_noun("address", "addresses")
-  io.print_error("{printed.with_noun("label")} printed, {addresses} rejected")
+  for rejected in report.rejections {
+    for reason in rejected.reasons {
+      io.print_error("{name}:{rejected.line_number}: rejected: {reason}")
+    }
+  }
+
+  addresses = report.rejections.size.with_noun("address", "addresses")
+  io.print_error("{report.printed.with_noun("label")} printed, {addresses} rejected")
   1
 }
 

@@ -281,15 +281,12 @@ fn Case.too_wide(self, number: Int, line: Printed) -> Text {
 
 fn expect_match(case: Case) {
   cells = Field.all.map(field => case.cell(field)).join(",")
-  var verdicts = List<Verdict>()
-  batch.run(template_file.parse(case.template()), "country,a,b,c\nXX,{cells}", (_, outcome) => {
-    verdicts.push(match outcome {
-      :printed(label) => :label(label.text())
-      :rejected(reasons) => :rejection(reasons)
-    })
-  })
-
-  expect verdicts == [case.verdict()]
+  report = batch.run(template_file.parse(case.template()), "country,a,b,c\nXX,{cells}")
+  given = report.rejections.map(rejected => rejected.reasons)
+  match case.verdict() {
+    :label(text) => expect report.sheet == "{text}\n" and given == []
+    :rejection(reasons) => expect report.sheet == "" and given == [reasons]
+  }
 }
 
 test "generated cases match the model" (case: Case) { expect_match(case) }
