@@ -5,7 +5,7 @@ import unicode
 import ./address { Address }
 import ./characters
 import ./explanation
-import ./label
+import ./label { Label }
 import ./report { Outcome, Report }
 import ./template { Template, Templates }
 
@@ -16,10 +16,29 @@ const separators: List<csv.Separator> = [',', ';', '\t']
 pub data BadFile { line_number: Int, message: Text }
 
 pub fn run(templates: Templates, text: Str) -> Report {
+  // Each row after the first has one outcome, in order, unless it's blank.
+  claim if succeeds {
+    any file: File {
+      file.is_read_from(text)
+        and are_outcomes(result.outcomes, templates, file.columns.cells, file.rows)
+    }
+  }
+
   var (reader, columns) = read_header(text)
+  spec separator = reader.separator_byte()
+  spec body = csv.table_of(reader.remaining(), separator)
+  spec var rows: List<Row> = []
   header_line = reader.line
   var report = Report(), checked_countries = Set<Text>()
-  while next_row(edit reader) {
+  loop {
+    invariant reader.separator_byte() == separator and not reader.is_exact()
+    invariant body
+      == rows.map(row => as_bytes(row.cells)) + csv.table_of(reader.remaining(), separator)
+    invariant are_outcomes(report.outcomes, templates, columns, rows)
+
+    if not next_row(edit reader) { break }
+    spec rows = rows + [Row { cells: reader.row }]
+
     // A spreadsheet saves an empty row as a line of commas.
     if reader.row.all(cell => characters.is_invisible(cell)) { continue }
 
@@ -37,12 +56,82 @@ pub fn run(templates: Templates, text: Str) -> Report {
     report.add(reader.line, outcome)
   }
 
+  spec file = File { separator, columns: Row { cells: columns }, rows }
+  prove file.is_read_from(text)
+    and are_outcomes(report.outcomes, templates, file.columns.cells, file.rows)
   report
+}
+
+// A CSV file, with the keys of the names in its first row, and its other rows.
+spec data File { separator: u8, columns: Row, rows: List<Row> }
+
+// A record, so that proofs know that its cells are no larger than code can take.
+data Row { cells: List<Text> }
+
+spec fn File.is_read_from(self, text: Str) -> Bool {
+  cells = csv.table_of(csv.without_bom(text, true), @separator)
+  separators.any(one => one == @separator)
+    and cells.size > 0
+    and is_header(@columns.cells, cells[0])
+    and cells[1..] == @rows.map(row => as_bytes(row.cells))
+}
+
+spec fn is_header(columns: [Text], cells: [[u8]]) -> Bool {
+  any names: List<Text> {
+    as_bytes(names) == cells
+      and columns == names.map(name => unicode.name_key(name))
+      and columns.has("country")
+  }
+}
+
+spec fn as_bytes(row: [Text]) -> [[u8]] { row.map(cell => cell.bytes) }
+
+spec fn are_outcomes(
+  outcomes: [Outcome],
+  templates: Templates,
+  columns: [Text],
+  rows: [Row],
+) -> Bool {
+  addresses = rows.filter(row => row.cells.any(cell => characters.shows(cell)))
+  outcomes.size == addresses.size
+    and every index, row in addresses { is_outcome(outcomes[index], templates, columns, row.cells) }
+}
+
+// A row that has a label is printed, and any other is rejected with a reason.
+spec fn is_outcome(outcome: Outcome, templates: Templates, columns: [Text], cells: [Text]) -> Bool {
+  match outcome {
+    :printed(made) => label_for(templates, columns, cells) == made
+    :rejected(reasons) => label_for(templates, columns, cells) is none and reasons.size > 0
+  }
+}
+
+spec fn label_for(templates: Templates, columns: [Text], cells: [Text]) -> Label? {
+  if cells.size != columns.size { return none }
+
+  address = Address(columns, cells)
+  template = try templates.get(unicode.name_key(try address.values.get("country")))
+  if label.make(template, address) returns made { made } else { none }
 }
 
 // Returns a reader that has read the first row, and the keys of the column names in it. The
 // separator is whichever one splits a "country" column off that row.
 fn read_header(text: Str) -> (csv.Reader, List<Text>) {
+  claim if succeeds {
+    (reader, columns) = result
+    separator = reader.separator_byte()
+    cells = csv.table_of(csv.without_bom(text, true), separator)
+    separators.has(separator)
+      and not reader.is_exact()
+      and cells.size > 0
+      and is_header(columns, cells[0])
+      and cells[1..] == csv.table_of(reader.remaining(), separator)
+  }
+
+  // No cell can take the place of another.
+  claim if succeeds {
+    every name in result.1 { name == "" or result.1.count_of(name) == 1 }
+  }
+
   for separator in separators {
     var reader = csv.reader(text, separator)
 
@@ -52,7 +141,11 @@ fn read_header(text: Str) -> (csv.Reader, List<Text>) {
     if not columns.has(country_column) { continue }
 
     var seen = Set<Text>()
-    for name in columns {
+    for at, name in columns {
+      invariant every other: Text {
+        if other != "" { columns[..at].count_of(other) == Int(seen.has(other)) }
+      }
+
       if not name.is_empty() and not seen.add(name) {
         fail BadFile { line_number: reader.line, message: "two columns are named {quoted(name)}" }
       }
@@ -68,6 +161,17 @@ fn read_header(text: Str) -> (csv.Reader, List<Text>) {
 }
 
 fn next_row(edit reader: csv.Reader) -> Bool {
+  claim reader.separator_byte() == (old reader).separator_byte()
+    and reader.is_exact() == (old reader).is_exact()
+  claim if succeeds and not reader.is_exact() {
+    csv.table_of((old reader).remaining(), reader.separator_byte())
+      == if result {
+        [as_bytes(reader.row)] + csv.table_of(reader.remaining(), reader.separator_byte())
+      } else {
+        []
+      }
+  }
+
   reader.next() catch e {
     fail BadFile { line_number: e.line, message: "{e.kind.message()}" }
   }

@@ -7,6 +7,14 @@ import ./template { Template }
 
 // Returns one reason for each thing that's wrong. A reason may go on over indented lines.
 pub fn explain(rejection: Rejection, template: Template) -> List<Text> {
+  // An overflow gets a reason if it has too many lines, and one for each line that's too wide.
+  claim result.size
+    == if rejection is :overflow(lines) {
+      Int(lines.size > template.max_lines) + lines.count(line => not fitting.fits(line, template))
+    } else {
+      1
+    }
+
   match rejection {
     :empty => ["it has no value that the template for {template.country} prints"]
     :unprintable(field, c) => ["in \{{field}}, {characters.describe_unprintable(c)}"]

@@ -3,6 +3,7 @@ import cli
 import io
 import system
 import ./batch
+import ./report { Report }
 import ./template { Templates }
 import ./template_file
 
@@ -59,6 +60,10 @@ fn print_labels(templates: Templates, file: cli.FileOrDash) -> u8 {
     }
   }
 
+  claim if succeeds and result != 0 {
+    any batch.run(_, _) returned report { print_rejections(report, _) called }
+  }
+
   claim before io.write_stdout(_) { batch.run returned _ }
 
   name = if file.path() is none { "standard input" } else { file.text() }
@@ -70,15 +75,27 @@ fn print_labels(templates: Templates, file: cli.FileOrDash) -> u8 {
   write(report.sheet)
   if report.rejections.is_empty() { return 0 }
 
-  for rejected in report.rejections {
-    for reason in rejected.reasons {
-      io.print_error("{name}:{rejected.line_number}: rejected: {reason}")
+  print_rejections(report, name)
+  1
+}
+
+fn print_rejections(report: Report, file_name: Str) {
+  // Each reason is reported, and then the totals.
+  claim io.print_error.calls.size == report.rejections.sum(rejected => rejected.reasons.size) + 1
+
+  for at, rejected in report.rejections {
+    invariant io.print_error.calls.size == report.rejections[..at].sum(one => one.reasons.size)
+
+    for index, reason in rejected.reasons {
+      invariant io.print_error.calls.size
+        == report.rejections[..at].sum(one => one.reasons.size) + index
+
+      io.print_error("{file_name}:{rejected.line_number}: rejected: {reason}")
     }
   }
 
   addresses = report.rejections.size.with_noun("address", "addresses")
   io.print_error("{report.printed.with_noun("label")} printed, {addresses} rejected")
-  1
 }
 
 // Reads standard input if there's no path.
