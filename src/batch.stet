@@ -34,6 +34,10 @@ pub fn run(templates: Templates, text: Str) -> Report {
     invariant reader.separator_byte() == separator and not reader.is_exact()
     invariant body
       == rows.map(row => as_bytes(row.cells)) + csv.table_of(reader.remaining(), separator)
+    invariant every key in checked_countries {
+      templates.get(key) is some(one) and has_columns(one, columns)
+    }
+
     invariant are_outcomes(report.outcomes, templates, columns, rows)
 
     if not next_row(edit reader) { break }
@@ -42,12 +46,14 @@ pub fn run(templates: Templates, text: Str) -> Report {
     // A spreadsheet saves an empty row as a line of commas.
     if reader.row.all(cell => characters.is_invisible(cell)) { continue }
 
-    (template, address) = match_row(templates, columns, reader.row) catch Unmatched { reason } {
+    (country, template, address) = match_row(
+      templates, columns, reader.row,
+    ) catch Unmatched { reason } {
       report.add(reader.line, :rejected([reason]))
       continue
     }
 
-    if checked_countries.add(template.country) { check_columns(template, columns, header_line) }
+    if checked_countries.add(country) { check_columns(template, columns, header_line) }
 
     outcome = Outcome.printed(label.make(template, address)) catch rejection {
       :rejected(explanation.explain(rejection, template))
@@ -110,7 +116,12 @@ spec fn label_for(templates: Templates, columns: [Text], cells: [Text]) -> Label
 
   address = Address(columns, cells)
   template = try templates.get(unicode.name_key(try address.values.get("country")))
+  if not has_columns(template, columns) { return none }
   if label.make(template, address) returns made { made } else { none }
+}
+
+spec fn has_columns(template: Template, columns: [Text]) -> Bool {
+  every field in template.fields() { columns.has(field) }
 }
 
 // Returns a reader that has read the first row, and the keys of the column names in it. The
@@ -179,7 +190,12 @@ fn next_row(edit reader: csv.Reader) -> Bool {
 
 type Unmatched { reason: Text }
 
-fn match_row(templates: Templates, columns: [Text], cells: [Text]) -> (read Template, Address) {
+// Returns the key of the row's country, its template and its address.
+fn match_row(
+  templates: Templates,
+  columns: [Text],
+  cells: [Text],
+) -> (Text, read Template, Address) {
   // An unquoted comma moves every value after it into the wrong field.
   if cells.size != columns.size {
     fail Unmatched {
@@ -189,14 +205,17 @@ fn match_row(templates: Templates, columns: [Text], cells: [Text]) -> (read Temp
 
   address = Address(columns, cells)
   country = address.values.get(country_column) else fail Unmatched { reason: "it has no country" }
-  template = templates.get(unicode.name_key(country))
+  key = unicode.name_key(country)
+  template = templates.get(key)
     else fail Unmatched { reason: "there's no template for the country {quoted(country)}" }
 
-  (template, address)
+  (key, template, address)
 }
 
 // A misspelled field would otherwise count as missing, and drop off every label unnoticed.
 fn check_columns(template: Template, columns: [Text], header_line: Int) {
+  claim succeeds == has_columns(template, columns)
+
   var absent = Set<Text>()
   for field in template.fields() {
     if not columns.has(field) { absent.add("\{{field}}") }

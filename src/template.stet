@@ -19,4 +19,11 @@ pub data Template {
 // Each template is here under the `unicode.name_key` of each of its country's names.
 pub type Templates = Map<Text, Template>
 
-pub fn Template.fields(self) -> List<Text> { @patterns.flat_map(pattern => pattern.fields()) }
+pub fn Template.fields(self) -> List<Text> {
+  claim every name: Text {
+    result.has(name)
+      == any pattern in @patterns { pattern.groups.any(group => group.pieces.has(:field(name))) }
+  }
+
+  @patterns.flat_map(pattern => pattern.fields())
+}

@@ -80,9 +80,26 @@ fn add_section(edit templates: Templates, section: Section) {
 }
 
 fn Section.template(self) -> Template {
+  // No statement is lost or overruled, and lines and abbreviations keep their order.
+  claim if succeeds {
+    every entry in @entries {
+      keeps(entry.statement, result.max_width, result.max_lines, result.protected)
+    }
+  }
+
+  claim if succeeds { result.patterns == stated_patterns(@entries) }
+  claim if succeeds { are_stated_fallbacks(result.fallbacks, @entries) }
+
   var max_width: Limit? = none, max_lines: Limit? = none, patterns = List<Pattern>()
   var protected = List<Text>(), fallbacks = List<Fallback>()
-  for entry in @entries {
+  for at, entry in @entries {
+    invariant every done in @entries[..at] {
+      keeps(done.statement, max_width, max_lines, protected)
+    }
+
+    invariant patterns == stated_patterns(@entries[..at])
+    invariant are_stated_fallbacks(fallbacks, @entries[..at])
+
     match entry.statement {
       :max_width(_) if max_width is not none => fail entry.fault("max-width is already set")
       :max_lines(_) if max_lines is not none => fail entry.fault("max-lines is already set")
@@ -110,6 +127,28 @@ fn Section.template(self) -> Template {
   for entry in @entries { entry.check_field_names(template) }
 
   template
+}
+
+spec fn keeps(stated: Statement, max_width: Limit?, max_lines: Limit?, protected: [Text]) -> Bool {
+  match stated {
+    :max_width(limit) => max_width == limit
+    :max_lines(limit) => max_lines == limit
+    :protect(names) => every name in names { protected.has(unicode.name_key(name.text)) }
+    :country(_) | :line(_) | :abbreviate(_, _) => true
+  }
+}
+
+spec fn stated_patterns(entries: [Entry]) -> [Pattern] {
+  entries.filter_map(entry => if entry.statement is :line(line) { line } else { none })
+}
+
+spec fn are_stated_fallbacks(fallbacks: [Fallback], entries: [Entry]) -> Bool {
+  stated = entries.filter(entry => entry.statement is :abbreviate(_, _))
+  fallbacks.size == stated.size and every index, entry in stated {
+    entry.statement is :abbreviate(abbreviation, names)
+      and fallbacks[index].abbreviation == abbreviation
+      and fallbacks[index].fields == names.map(name => unicode.name_key(name.text))
+  }
 }
 
 fn keys(names: [Word]) -> List<Text> { names.map(name => unicode.name_key(name.text)) }
