@@ -2,6 +2,7 @@
 // its rejection, with a plain model of what README.md says. It calls none of the program's code.
 import random
 import ./batch
+import ./report { Rejected }
 import ./template_file
 
 type Field = a | b | c
@@ -360,4 +361,49 @@ test "thousands of busy cases match the model" {
 
 fn Case.without(self, unused: [Rule]) -> Case {
   Case { ..self, lines: @all_lines(), rules: @rules.filter(((rule, _)) => not unused.has(rule)) }
+}
+
+// Rows that have no label to compare, with the reason for rejecting each.
+table OddRow | text: Str   | reason: Str {
+  empty      | ""          | ""
+  commas     | ", ,,,"     | ""
+  short      | "XX,a"      | "it has 2 cells, and the first row has 5"
+  no_country | ",a,b,c,"   | "it has no country"
+  unknown    | "ZZ,a,b,c," | "there's no template for the country \"ZZ\""
+}
+
+test "a file of many addresses, for two countries, matches the model" (seed: u16) {
+  var rng = random.new(Int(seed))
+  countries: List<(Str, Case)> = [("XX", random_case(edit rng)), ("YY", random_case(edit rng))]
+  ending = pick(edit rng, ["\n", "\r\n"])
+  var text = "country,a,b,c,note{ending}", labels = List<Text>(), rejections = List<Rejected>()
+  for _ in 0..20 {
+    line_number = text.count("\n") + 1
+    if rng.below(4) == 0 {
+      odd = pick(edit rng, OddRow.all)
+      text.add("{odd.text}{ending}")
+      if odd.reason != "" {
+        rejections.push(Rejected { line_number, reasons: [odd.reason] })
+      }
+
+      continue
+    }
+
+    (country, base) = pick(edit rng, countries)
+    case = Case { ..base, values: random_case(edit rng).values }
+    note = pick(edit rng, ["", "\"two\nlines\""])
+    text.add("{country},{Field.all.map(field => case.cell(field)).join(",")},{note}{ending}")
+    match case.verdict() {
+      :label(label) => labels.push("{label}\n")
+      :rejection(reasons) => rejections.push(Rejected {
+        line_number,
+        reasons: reasons.map(reason => reason.replace("XX", country)),
+      })
+    }
+  }
+
+  templates = countries.map(((country, case)) => case.template().replace("XX", country))
+  made = batch.run(template_file.parse(templates.join("\n")), text)
+  expect made.sheet == labels.join("\n")
+  expect made.rejections == rejections
 }
