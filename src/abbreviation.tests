@@ -27,6 +27,11 @@ test "case is ignored, and capitals stay capitals" {
   expect applied("Große", "Groß", "GROßE") == "Groß"
 }
 
+test "words and capitals are found in any alphabet" {
+  expect applied("улица", "ул.", "улица Улица УЛИЦА переулица") == "ул. ул. УЛ. переулица"
+  expect applied("Rue", "R", "Érue Rueß") == "Érue Rueß"
+}
+
 test "accents count, however they're stored" {
   expect applied("Général", "Gal", "Ge\u{301}ne\u{301}ral Andre\u{301}") == "Gal Andre\u{301}"
   expect applied("Général", "Gal", "General") == "General"

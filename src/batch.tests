@@ -57,6 +57,11 @@ test "a field with no column stops the run, if its template is used" {
     == [`1: stopped: there's no column for {cedex}, {bp}, which the template for FR prints`]
 }
 
+test "a missing column is reported at the header's line" {
+  expect outcomes("\n\nname,country\nA,US")
+    == [`3: stopped: there's no column for {zip code}, which the template for US prints`]
+}
+
 test "a bad header or broken quoting stops the run" {
   expect outcomes(each("", "name,land\nA,US", "\"country")) == [
     "1: stopped: the first row has to be CSV that names the columns, with one named \"country\"",

@@ -23,6 +23,7 @@ test "where separators meet the strongest stays, and of equals the last" {
   expect filled(`{a} {b}-{c}`, "Salem", "", "6789") == "Salem 6789"
   expect filled(`{a} {b}, {c}`, "Salem", "", "USA") == "Salem, USA"
   expect filled(`{a}, {b} - {c}`, "Rua Augusta", "", "Centro") == "Rua Augusta - Centro"
+  expect filled("\{a}\u{3000}\{b}-\{c}", "東京", "", "1") == "東京\u{3000}1"
   expect filled(`[{a}, ]{b}[ {c}]`, "Salem", "", "OR") == "Salem, OR"
 }
 
@@ -42,6 +43,11 @@ test "a group needs all of its fields" {
   expect filled(source, "Elm St", "4", "") == "Elm St"
   expect filled(source, "Elm St", "", "2") == "Elm St"
   expect filled(source, "", "4", "2") == "Block 4/2"
+}
+
+test "a separator inside a group goes with it, even if its neighbors then touch" {
+  expect filled(`{a}[ {b} ]{c}`, "12", "", "34") == "1234"
+  expect filled(`{a}[ {b}] {c}`, "12", "", "34") == "12 34"
 }
 
 test "fixed text outside a group stays as long as its line has a value" {

@@ -47,6 +47,26 @@ test "a rejected address is explained, and the others are printed" with scenario
   })
 }
 
+test "an address with two reasons gets both, and counts once" with scenarios {
+  long = "x".repeat(21)
+  with_tool(() => {
+    ran = run_command("print t -", input: header + "US,{long},{long},,,\n")
+    expect (ran.exit_code, ran.stdout) == (1, "")
+    expect ran.stderr.lines().filter(line => not line.starts_with(" ")) == [
+      `standard input:2: rejected: line 1 is 21 columns wide, and US allows 20 ({name} takes 21)`,
+      `standard input:2: rejected: line 2 is 21 columns wide, and US allows 20 ({street} takes 21)`,
+      "0 labels printed, 1 address rejected",
+    ]
+  })
+}
+
+test "a wrong command line prints no label" with scenarios {
+  with_tool(() => {
+    ran = run_command(each("print t", "print t a a", "sort t a"))
+    expect (ran.exit_code, ran.stdout) == (2, "")
+  })
+}
+
 test "faulty templates are reported by both commands" with scenarios {
   with_tool(() => {
     expect run_command("check t") == CommandResult { stdout: "t: no faults\n" }

@@ -75,3 +75,30 @@ test "a pattern can't hold a control character" {
   expect fault(each("[a\u{1b}\{b}]", "a\u{1b}b"))
     == "1: the control character U+001B can't be printed on a label"
 }
+
+test "each separator that README.md lists is one" {
+  symbol = each(" \u{a0}\u{3000},;:/|&-–—·،、，・".char_list())
+  expect groups("\{a}{symbol}\{b}") == [[:field("a")], [:separator("{symbol}")], [:field("b")]]
+}
+
+test "fixed text may touch a group, but not a bare field on either side" {
+  expect fault(`No{a}`).starts_with(`1: a missing field would leave "No" behind`)
+  expect groups(`No[{a}]x`) == [[:fixed("No")], [:field("a")], [:fixed("x")]]
+}
+
+table Part | source: Str    | pieces: List<Piece> {
+  field    | `{ City }`     | [:field("city")]
+  word     | `Apt`          | [:fixed("Apt")]
+  escaped  | `c\/o`         | [:fixed("c/o")]
+  group    | `[#{a} / {b}]` | [:fixed("#"), :field("a"), :separator(" / "), :field("b")]
+}
+
+test "a pattern of any length is read back piece for piece" (parts: List<Part>) {
+  var source = `{a}`, expected: List<List<Piece>> = [[:field("a")]]
+  for part in parts + Part.all.flat_map(part => List.filled(10, part)) {
+    source.add(", {part.source}")
+    expected.append([[:separator(", ")], part.pieces])
+  }
+
+  expect groups(source) == expected
+}

@@ -127,3 +127,26 @@ test "a fault is shown with a caret under it" {
                   ^
     """
 }
+
+test "a name after a missing comma isn't ignored" {
+  stated = each("protect name zip", "abbreviate Street to St in name zip", "max-width 3 5")
+  expect faults(stated)
+    == ["1: expected the end of the line. Put commas in a list, and quotes on a phrase"]
+}
+
+test "every name in a list is checked" {
+  expect faults(start + each("protect nam, name", "abbreviate Street to St in nam, name"))
+    == [`5: no line of this template prints a field named "nam"`]
+  expect faults(start + start.replace("US", "USA, us")) == ["5: \"us\" already has a template"]
+}
+
+test "a fault in a late template is reported" {
+  sound = ["A", "B", "C"].map(country => start.replace("US", country)).join("")
+  expect faults(sound + start + "protect zip")
+    == [`17: no line of this template prints a field named "zip"`]
+}
+
+test "space inside the quotes around a phrase is dropped" {
+  template = parse(start + `abbreviate " North " to " N "`)["us"]
+  expect template.fallbacks[0].abbreviation.apply("North Rd") == "N Rd"
+}
