@@ -8,6 +8,9 @@
   abbreviations can cure a line that's too wide, but not a label with too many lines.
 - **Should an address with no postal code be rejected?** It's printed without one. The brief lets any
   field be missing, and "protected" only means that a field is never abbreviated.
+- **Should a template be refused if a missing group would join its neighbors?** `{a}[ {b} ]{c}` prints
+  `1234` for 12 and 34 when b is missing, since a group takes its separators with it. It's allowed,
+  as some scripts do join fields.
 
 ## Rules that must always hold
 1. No label is wider or longer than its template allows.
@@ -17,6 +20,10 @@
 5. A missing field leaves no stray separator and no blank line.
 6. Tidying never changes the data, or the punctuation in it.
 7. An optional group is printed only when all of its fields have values.
+8. Each address gets one outcome, in the file's order, and only lines that were measured are printed.
+9. An abbreviation changes only what it matches.
+10. Fixed text, fields and lines keep the template's order, and tidying never runs two things together.
+11. No printed line has a control character.
 
 ## Other rules that a user would notice
 - Space around a cell is dropped, and space inside it is kept. A cell with nothing visible in it is a

@@ -70,7 +70,8 @@ Outside a pattern, put double quotes around anything that has a space or a comma
 - Anything else is **fixed text**. A backslash makes any symbol fixed text, as in `\[` or `\,`.
 - `[, Apt {unit}]` is an **optional group**, which is printed only if all of its fields have values.
   Use one for fixed text that belongs to a field, as in `[#{unit}]` or `[({region})]`. Groups don't
-  nest.
+  nest. A separator inside the brackets goes with the group, so keep one outside if its neighbors
+  have to stay apart.
 
 A line whose fields are all missing is left out, with its fixed text, so `line Attn: {contact}` needs
 no group. A line with no fields is always printed.
@@ -97,19 +98,42 @@ Width is counted in the columns of a fixed-width font. An accented letter takes 
 stored as one character or two, and a Chinese, Japanese or Korean character takes two.
 
 ## What's proved, and what's tested
-These are proved for the step that makes a label from a parsed template and an address:
-- The label is within the template's width and number of lines. (This is checked for every address,
-  and the proof is that no label gets past the check.)
-- An address is rejected only if it still overflows after abbreviation, has a character that can't
-  be printed, or has no field to print.
-- A field is on the label exactly when it has a value and so do the others in its group.
-- A protected field holds exactly the address's value.
-- Each line gets the template's abbreviations in order, and none once it fits.
-- No line begins or ends with a template's separator, has two in a row, or is left with neither a
-  field nor fixed text.
-- Tidying drops only the template's separators, and never changes a value.
+The proofs start from the parsed statements of a template and the text of the address file, and end
+at the text that's written to standard output. They're about runs that finish.
 
-The rest is only tested: reading templates and CSV, trimming cells, measuring width, which words and
-fields an abbreviation matches, which separator stays, finding unprintable characters, joining a
-label's parts into text, the messages and the output. Whole labels are compared with a separate, plain
-model on thousands of cases, and the built program is run on 100,000 addresses.
+**A file**
+- Each row that isn't blank gets one outcome, in order. It's printed if its country's template makes
+  a label for it, and otherwise it's rejected with at least one reason.
+- The output is exactly the labels' lines, with an empty line between labels. None is written until
+  the whole file has been read. A run that gets through exits with 0 exactly if nothing was rejected.
+- Each value is the trimmed cell from its own column, and no label is printed from a file that lacks
+  a column for one of its template's fields.
+- A template keeps its limits and protected fields, and its lines and abbreviations in their order.
+
+**A label**
+- It's within the template's width and number of lines, and has no control character, line break or
+  mark of direction inside a line. (Each address is checked for these, and the proof is that no label
+  gets past the checks.)
+- Once a row has its template, it's rejected only if it still overflows after abbreviation, has an
+  unprintable character in a field that would be printed, or has no field to print.
+- Its lines are the template's, in order, less those that have fields and print none. Each has the
+  fields and fixed text of its complete groups, in order, and nothing from the others.
+- Two things on a line have a separator between them exactly if the pattern has one there, outside
+  the groups that were left out, and it's one of those. Tidying changes nothing else.
+- Every line shows something, and every separator stands between two things that show.
+- A protected field holds exactly the address's value.
+- Each line gets the template's abbreviations in order, and none once it fits. Each is applied to
+  the fields that it's for. It puts the short form, as written or in capitals, in place of each
+  match, and keeps the rest of the value byte for byte.
+
+**Only tested**
+- Parsing the statements and patterns of a template, filing it under its countries, and its faults.
+- Reading the files, and that a run is stopped only for a faulty one.
+- Measuring width. The claims use the same function as the code.
+- Where a word or a letter with its accents ends, which letters count as the same, what `*` allows,
+  and when a match gets capitals. The claims share these with the code too.
+- Which separator stays where several meet.
+- The words and line numbers of the messages.
+
+Labels, reasons and whole files are compared with a separate, plain model on thousands of cases, and
+the built program is run on 100,000 addresses.
