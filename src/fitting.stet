@@ -21,7 +21,11 @@ pub fn shorten(line: Line, template: Template) -> Line {
   }
 
   var current = line
-  for fallback in template.fallbacks {
+  for count, fallback in template.fallbacks {
+    // The line has had `count` fallbacks, and didn't fit before any of them.
+    invariant current == after_fallbacks(line, template, count)
+      and every fewer in 0..count { not fits(after_fallbacks(line, template, fewer), template) }
+
     if fits(current, template) { break }
     current = abbreviate(current, fallback, template.protected)
   }
