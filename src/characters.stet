@@ -10,7 +10,6 @@ pub fn is_invisible(text: Str) -> Bool {
   claim result == not shows(text)
 
   prove text.char_list().map(c => Int(c)) == utf8_chars(text)
-  prove shows(text) == any c in text.char_list() { not is_blank_code(Int(c)) }
   text.chars.all(is_blank)
 }
 
@@ -79,9 +78,6 @@ pub proof fn added_text(left: [u8], right: [u8]) {
   claim is_utf8(left + right)
   claim shows(left + right) == (shows(left) or shows(right))
   claim is_printable(left + right) == (is_printable(left) and is_printable(right))
-
-  utf8_join(left, right)
-  utf8_chars_join(left, right)
 }
 
 pub proof fn joined_text(parts: [Str]) {
@@ -91,7 +87,6 @@ pub proof fn joined_text(parts: [Str]) {
 
   if parts.last() is some(last) {
     joined_text(parts[..parts.size - 1])
-    prove joined(parts) == joined(parts[..parts.size - 1]) + last
     added_text(joined(parts[..parts.size - 1]), last)
   }
 }
@@ -100,12 +95,6 @@ pub proof fn is_one_line(text: Str) {
   require is_printable(text)
 
   claim not text.has('\n')
-
-  if text.find('\n') is some(at) {
-    utf8_chars_cut(text, at)
-    prove utf8_chars(text.bytes[at..])[0] == 10
-    prove utf8_chars(text).has(10)
-  }
 }
 
 pub fn is_letter_or_digit(c: Char) -> Bool { unicode.is_letter(c) or unicode.is_digit(c) }

@@ -71,8 +71,6 @@ pub fn make(template: Template, address: Address) -> Label {
     fail Rejection.overflow(lines)
   }
 
-  prove every line in full_lines { line.is_legible() }
-  prove every line in lines { line.is_legible() }
   prove every line in lines { line.spans.size > 0 and layout.is_tidy(line.spans) }
   prove every line in lines { characters.is_legible(line.joined()) } by {
     layout.text_is_legible(line)
@@ -91,7 +89,6 @@ pub fn Label.text(self) -> Text {
 
     line_text = line.text()
     proof characters.is_one_line(line_text)
-    proof parts_join(text, '\n', line_text)
     if index > 0 { text.add("\n") }
     text.add(line_text)
   }

@@ -35,7 +35,6 @@ pub proof fn text_is_legible(line: Line) {
   claim is_utf8(line.joined()) and characters.is_legible(line.joined())
 
   text_of_spans(line.spans)
-  prove characters.shows(line.spans[0].text)
 }
 
 proof fn text_of_spans(spans: [Span]) {
@@ -47,7 +46,6 @@ proof fn text_of_spans(spans: [Span]) {
   if spans.last() is some(last) {
     before = spans[..spans.size - 1]
     text_of_spans(before)
-    prove text == before.flat_map(span => span.text.bytes) + last.text
     characters.added_text(before.flat_map(span => span.text.bytes), last.text)
   }
 }
