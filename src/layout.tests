@@ -56,3 +56,9 @@ test "fixed text outside a group stays as long as its line has a value" {
   expect filled(`{a}, {b}, CANADA`, "Ottawa", "") == "Ottawa, CANADA"
   expect filled(`CANADA`, "", "") == "CANADA"
 }
+
+test "a missing field doesn't leave its comma after a heading" {
+  expect filled(`Attn: {a}, {b}`, "", "Sales") == "Attn: Sales"
+  expect filled(`{a}, Attn: {b}, {c}`, "Acme", "", "Sales") == "Acme, Attn: Sales"
+  expect filled(`收件人： {a}, {b}`, "", "销售部") == "收件人： 销售部"
+}
