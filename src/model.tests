@@ -363,6 +363,28 @@ fn Case.without(self, unused: [Rule]) -> Case {
   Case { ..self, lines: @all_lines(), rules: @rules.filter(((rule, _)) => not unused.has(rule)) }
 }
 
+// The label of a template that has only this line, or "" if the address is rejected.
+fn Case.sheet_of(self, pattern: Str) -> Text {
+  template = "country XX\nmax-width 999\nmax-lines 1\nline {pattern}"
+  cells = Field.all.map(field => @cell(field)).join(",")
+  batch.run(template_file.parse(template), "country,a,b,c\nXX,{cells}").sheet
+}
+
+// This doesn't ask the model, which has the same rules for separators as the code.
+test "a heading is printed as written, and changes nothing after it" {
+  heading = each("Attn: ", "Attn:", "Attn : ", "Für die Firma: ", `Attn\: `, "收件人： ")
+  var rng = random.new(2)
+  for _ in 0..300 {
+    case = random_case(edit rng)
+    line = case.lines[0]
+    if line.fields().is_empty() { continue }
+
+    rest = case.sheet_of(line.source())
+    expect case.sheet_of(heading + line.source())
+      == if rest == "" { "" } else { heading.replace(`\`, "") + rest }
+  }
+}
+
 // Rows that have no label to compare, with the reason for rejecting each.
 table OddRow | text: Str   | reason: Str {
   empty      | ""          | ""
