@@ -77,13 +77,15 @@ A line whose fields are all missing is left out, with its fixed text, so `line A
 no group. A line with no fields is always printed.
 
 Where a missing field makes separators meet, one of them stays. One with both a space and punctuation
-beats plain space, which beats bare punctuation, and a tie goes to the last.
+beats plain space, which beats bare punctuation, and a tie goes to the last. But fixed text with a
+colon is a heading, and keeps the separator that's written after it.
 
 | Pattern | Missing | Result |
 |-|-|-|
 | `{city}, {region} {postcode}` | city | `OR 97301` |
 | `{city}, {region} {postcode}` | region | `Salem, 97301` |
 | `{postcode}-{extra} {city}` | extra | `97301 Salem` |
+| `Attn: {contact}, {team}` | contact | `Attn: Sales` |
 
 ### Abbreviations
 A line that's too wide gets the abbreviations one at a time, in the order they're written, until it

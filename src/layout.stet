@@ -204,7 +204,7 @@ fn tidy(spans: [Span]) -> List<Span> {
   claim result.is_empty() == every span in spans { span.source is :separator }
   claim every span in result { spans.has(span) }
 
-  var kept = List<Span>(), waiting: Span? = none
+  var kept = List<Span>(), waiting: Span? = none, strongest = 0
   for at, span in spans {
     invariant if waiting is some(separator) {
       separator.source is :separator and spans.has(separator)
@@ -225,8 +225,11 @@ fn tidy(spans: [Span]) -> List<Span> {
     }
 
     if span.source is :separator {
-      is_weaker = waiting is some(other) and strength(span.text) < strength(other.text)
-      if not is_weaker { waiting = span }
+      firmness = strength(spans[..at], span.text)
+      if waiting is none or firmness >= strongest {
+        waiting = span
+        strongest = firmness
+      }
     } else {
       if waiting is some(separator) and not kept.is_empty() { kept.push(separator) }
       kept.push(span)
@@ -238,8 +241,17 @@ fn tidy(spans: [Span]) -> List<Span> {
 }
 
 // How firmly a separator keeps its neighbors apart. "-" joins them, so it loses to " ", which loses
-// to ", ". That keeps `{zip}-{plus4} {city}` from printing as "12345-Springfield".
-fn strength(separator: Str) -> Int {
+// to ", ". That keeps `{zip}-{plus4} {city}` from printing as "12345-Springfield". They all
+// lose to the end of a heading, so that `Attn: {name}, {team}` can't print as "Attn, Sales".
+fn strength(before: [Span], separator: Str) -> Int {
+  if before.last() is some(span) and is_heading(span, separator) { return 3 }
   if not separator.chars.any(c => c.is_space()) { return 0 }
   if characters.is_invisible(separator) { 1 } else { 2 }
+}
+
+// Fixed text with a colon at its end, or in the separator after it. A full-width or an escaped
+// colon is part of the text.
+fn is_heading(span: Span, separator: Str) -> Bool {
+  span.source is :fixed
+    and (separator.has(':') or span.text.ends_with(":") or span.text.ends_with("："))
 }

@@ -62,3 +62,10 @@ test "a missing field doesn't leave its comma after a heading" {
   expect filled(`{a}, Attn: {b}, {c}`, "Acme", "", "Sales") == "Acme, Attn: Sales"
   expect filled(`收件人： {a}, {b}`, "", "销售部") == "收件人： 销售部"
 }
+
+// Without its comma, the second would name flat 5.
+test "only fixed text with a colon is a heading" {
+  expect filled(`{a}: {b}, {c}`, "Sales", "", "Salem") == "Sales, Salem"
+  expect filled(`Flat {a}, {b}`, "", "5 Elm St") == "Flat, 5 Elm St"
+  expect filled(`{a} {b}, {c}`, "Sales:", "", "Salem") == "Sales:, Salem"
+}
