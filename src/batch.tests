@@ -32,6 +32,11 @@ test "cells may be separated by commas, semicolons or tabs" {
   expect outcomes(text) == ["A, 1"]
 }
 
+test "a comma in a column's name doesn't make it the separator" {
+  text = "country|name|zip code|City, Country\nUS|A|1|Salem, USA".replace("|", each(";", "\t"))
+  expect outcomes(text) == ["A, 1"]
+}
+
 test "empty rows and columns that no template prints are ignored" {
   expect outcomes("name,zip code,country,note,,\n\n,,,,,\nA,1,US,\"x\ny\",,\nB,2,US,,,")
     == ["A, 1", "B, 2"]
