@@ -37,6 +37,19 @@ test "a comma in a column's name doesn't make it the separator" {
   expect outcomes(text) == ["A, 1"]
 }
 
+test "a column that no template prints changes nothing, whatever it's called" {
+  separator = each(",", ";", "\t")
+  words = ["Country", "Name", "Notes"]
+  name = [each(words), each(words), each(words)].join(each(", ", "; ", "\t"))
+  cell = if name.contains(separator) { "\"{name}\"" } else { name }
+
+  var header: List<Text> = ["country", "name", "zip code"], row: List<Text> = ["US", "A", "1"]
+  at = each(0..=3)
+  header.insert(at, cell)
+  row.insert(at, cell)
+  expect outcomes("{header.join(separator)}\n{row.join(separator)}") == ["A, 1"]
+}
+
 test "empty rows and columns that no template prints are ignored" {
   expect outcomes("name,zip code,country,note,,\n\n,,,,,\nA,1,US,\"x\ny\",,\nB,2,US,,,")
     == ["A, 1", "B, 2"]
