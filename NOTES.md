@@ -32,6 +32,8 @@
   number of cells, or if its label would have no field on it.
 - An address is rejected if a printed value holds a line break, a tab, another control character or
   a mark that changes the direction of text.
+- The file's separator is the one that splits a `country` column off the first row. If several do,
+  it's the one that splits off the most fields that templates print.
 - Broken CSV quoting, or two columns with one name, stops the run.
 - A protected field in an optional group is left out with the group, like any other.
 - A word ends at anything that isn't a letter or a digit, such as a hyphen or an apostrophe. A soft

@@ -24,7 +24,7 @@ pub fn run(templates: Templates, text: Str) -> Report {
     }
   }
 
-  var (reader, columns) = read_header(text)
+  var (reader, columns) = read_header(text, choose_separator(templates, text))
   spec separator = reader.separator_byte()
   spec body = csv.table_of(reader.remaining(), separator)
   spec var rows: List<Row> = []
@@ -124,14 +124,33 @@ spec fn has_columns(template: Template, columns: [Text]) -> Bool {
   every field in template.fields() { columns.has(field) }
 }
 
-// Returns a reader that has read the first row, and the keys of the column names in it. The
-// separator is whichever one splits a "country" column off that row.
-fn read_header(text: Str) -> (csv.Reader, List<Text>) {
+// A column's name may have the other separators in it, as "City, Country" does. So of those that
+// split a "country" column off the first row, this is the one that splits off the most fields.
+fn choose_separator(templates: Templates, text: Str) -> csv.Separator {
+  claim separators.has(result)
+
+  var fields = Set<Text>()
+  for _, template in templates { fields.extend(template.fields()) }
+
+  separators.max_by(separator => {
+    columns = column_keys(text, separator)
+    (columns.has(country_column), fields.count(field => columns.has(field)))
+  }) else panic("there are separators to choose from")
+}
+
+// The wrong separator can make a quoted name look malformed, and then it finds no columns.
+fn column_keys(text: Str, separator: csv.Separator) -> List<Text> {
+  var reader = csv.reader(text, separator)
+  _ = reader.next() catch _ { return [] }
+  reader.row.map(name => unicode.name_key(name))
+}
+
+// Returns a reader that has read the first row, and the keys of the column names in it.
+fn read_header(text: Str, separator: csv.Separator) -> (csv.Reader, List<Text>) {
   claim if succeeds {
     (reader, columns) = result
-    separator = reader.separator_byte()
     cells = csv.table_of(csv.without_bom(text, true), separator)
-    separators.has(separator)
+    reader.separator_byte() == separator
       and not reader.is_exact()
       and cells.size > 0
       and is_header(columns, cells[0])
@@ -143,32 +162,28 @@ fn read_header(text: Str) -> (csv.Reader, List<Text>) {
     every name in result.1 { name == "" or result.1.count_of(name) == 1 }
   }
 
-  for separator in separators {
-    var reader = csv.reader(text, separator)
-
-    // The wrong separator can make a quoted name look malformed, so go on to the next one.
-    _ = reader.next() catch _ { continue }
-    columns = reader.row.map(name => unicode.name_key(name))
-    if not columns.has(country_column) { continue }
-
-    var seen = Set<Text>()
-    for at, name in columns {
-      invariant every other: Text {
-        if other != "" { columns[..at].count_of(other) == Int(seen.has(other)) }
-      }
-
-      if not name.is_empty() and not seen.add(name) {
-        fail BadFile { line_number: reader.line, message: "two columns are named {quoted(name)}" }
-      }
-    }
-
-    return (reader, columns)
-  }
-
-  fail BadFile {
+  no_header = BadFile {
     line_number: 1,
     message: "the first row has to be CSV that names the columns, with one named \"country\"",
   }
+
+  var reader = csv.reader(text, separator)
+  _ = reader.next() catch _ { fail no_header }
+  columns = reader.row.map(name => unicode.name_key(name))
+  if not columns.has(country_column) { fail no_header }
+
+  var seen = Set<Text>()
+  for at, name in columns {
+    invariant every other: Text {
+      if other != "" { columns[..at].count_of(other) == Int(seen.has(other)) }
+    }
+
+    if not name.is_empty() and not seen.add(name) {
+      fail BadFile { line_number: reader.line, message: "two columns are named {quoted(name)}" }
+    }
+  }
+
+  (reader, columns)
 }
 
 fn next_row(edit reader: csv.Reader) -> Bool {
