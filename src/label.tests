@@ -25,6 +25,12 @@ test "accents take no room, and wide characters take two columns" {
   expect outcome(small, "東京都1").starts_with("line 1 is 7 columns wide")
 }
 
+test "a vowel on both sides of its consonant takes two columns, however it's stored" {
+  kolkata = each("\u{995}\u{9cb}লকাতা", "\u{995}\u{9c7}\u{9be}লকাতা")
+  expect outcome(["max-width 7", "max-lines 1", `line {a}`], kolkata)
+    .starts_with("line 1 is 8 columns wide")
+}
+
 test "everything that overflows is explained" {
   expect outcome(small, "1234567", "fits", "too wide") == """
     the label has 3 lines, and XX allows 2
