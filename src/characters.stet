@@ -117,3 +117,12 @@ expect width("\u{2764}\u{fe0f}") == 2
 expect is_invisible("") and is_invisible(" \u{a0}\u{200b}")
 expect is_invisible("\u{2800}\u{3164}\u{fff9}\u{fffb}")
 expect not is_invisible(" , ")
+
+test "no character's width depends on how it's stored" {
+  for code in u32(0)..0x3_0000 {
+    c = Char.of(code) else continue
+    text = "a{c}"
+    expect (code, width(unicode.nfd(text))) == (code, width(text))
+    expect (code, width(unicode.nfc(text))) == (code, width(text))
+  }
+}
