@@ -42,6 +42,8 @@
   if capitals would save no room.
 - Accents count when names and abbreviations are matched. ß doesn't match SS, and Turkish İ and ı
   don't match i and I, so those spellings need a name or an abbreviation of their own.
+- A vowel sign that's drawn on both sides of its consonant, as in Bengali or Tamil, takes two columns
+  however it's stored.
 - These are faults in a template:
   - a separator at either end of a line that has fields, or on both sides of a bracket
   - on such a line, fixed text outside a group that touches a field or has no letter or digit

@@ -2,8 +2,9 @@
 import unicode
 
 // Returns the columns that `text` takes in a fixed-width font. An accent takes none, whether it's
-// stored with its letter or after it, and a Chinese, Japanese or Korean character takes two.
-pub fn width(text: Str) -> Int { unicode.display_width(text) }
+// stored with its letter or after it, and a Chinese, Japanese or Korean character takes two. Text
+// is measured in its decomposed form, where a vowel that's drawn in two parts counts as both.
+pub fn width(text: Str) -> Int { unicode.display_width(unicode.nfd(text)) }
 
 // Returns true if printing `text` would leave no mark, as with a no-break or zero-width space.
 pub fn is_invisible(text: Str) -> Bool {
