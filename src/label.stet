@@ -119,6 +119,7 @@ fn fill_all(template: Template, address: Address) -> List<Line> {
 fn shorten_all(lines: [Line], template: Template) -> List<Line> {
   claim every name: Text { prints_field(result, name) == prints_field(lines, name) }
   claim result.size == lines.size
+  claim every index, line in lines { result[index] == fitting.shorten(line, template) }
   claim every index, line in lines {
     fitting.is_abbreviated_from(result[index], line, template)
       and (result[index].is_legible() or not line.is_legible())

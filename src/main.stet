@@ -19,6 +19,8 @@ Command is cli.Cli
 type Failure = bad_input(Text) | output_lost(Text)
 
 fn main() -> u8 {
+  claim after run(_) returned exit_code { result == exit_code }
+
   command = cli.read<Command>("labels") catch e { return cli.report(e) }
   run(command) catch failure {
     (exit_code, message): (u8, Text) = match failure {
@@ -32,6 +34,10 @@ fn main() -> u8 {
 }
 
 fn run(command: Command) -> u8 {
+  claim if succeeds and command is :print(_, _) {
+    any print_labels(_, _) returned exit_code { result == exit_code }
+  }
+
   match command {
     :print(templates, addresses) => print_labels(load_templates(templates), addresses)
     :check(templates) => {
