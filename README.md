@@ -73,8 +73,9 @@ Outside a pattern, put double quotes around anything that has a space or a comma
   nest. A separator inside the brackets goes with the group, so keep one outside if its neighbors
   have to stay apart.
 
-A line whose fields are all missing is left out, with its fixed text, so `line Attn: {contact}` needs
-no group. A line with no fields is always printed.
+A line that prints none of its fields is left out, with its fixed text, so `line Attn: {contact}`
+needs no group. If it prints any, fixed text outside a group stays, so put text that belongs to one
+field in a group, as in `[Flat {unit}, ]{street}`. A line with no fields is always printed.
 
 Where a missing field makes separators meet, one of them stays. One with both a space and punctuation
 beats plain space, which beats bare punctuation, and a tie goes to the last. But fixed text with a
@@ -108,8 +109,8 @@ at the text that's written to standard output. They're about runs that finish.
   a label for it, and otherwise it's rejected with at least one reason.
 - The output is exactly the labels' lines, with an empty line between labels. None is written until
   the whole file has been read. A run that gets through exits with 0 exactly if nothing was rejected.
-- Each value is the trimmed cell from its own column, and no label is printed from a file that lacks
-  a column for one of its template's fields.
+- Each value is the trimmed cell from its own column, and no address is printed if its template has a
+  field with no column.
 - A template keeps its limits and protected fields, and its lines and abbreviations in their order.
 
 **A label**
@@ -123,14 +124,15 @@ at the text that's written to standard output. They're about runs that finish.
 - Two things on a line have a separator between them exactly if the pattern has one there, outside
   the groups that were left out, and it's one of those. Tidying changes nothing else.
 - Every line shows something, and every separator stands between two things that show.
-- A protected field holds exactly the address's value.
+- Wherever a protected field is printed, it holds exactly the address's value.
 - Each line gets the template's abbreviations in order, and none once it fits. Each is applied to
   the fields that it's for. It puts the short form, as written or in capitals, in place of each
   match, and keeps the rest of the value byte for byte.
 
 **Only tested**
-- Parsing the statements and patterns of a template, filing it under its countries, and its faults.
-- Reading the files, and that a run is stopped only for a faulty one.
+- Parsing the statements and patterns, dividing them among the countries, and a template's faults.
+- Reading the command line and the files, and choosing between commas, semicolons and tabs.
+- That a run is stopped for a faulty file and only for one, and prints nothing besides its labels.
 - Measuring width. The claims use the same function as the code.
 - Where a word or a letter with its accents ends, which letters count as the same, what `*` allows,
   and when a match gets capitals. The claims share these with the code too.
