@@ -1,34 +1,14 @@
 # Notes
 
 ## Open questions
-- **Is a field with no column in the address file just missing?** It's treated as an error that stops
-  the run, since `{postcod}` would otherwise drop the postal code from every label without a word.
-  Only the templates that the file's addresses use are checked. An empty cell is a missing field.
-- **May a long line wrap?** It doesn't, since where to break an address is a postal rule. So
-  abbreviations can cure a line that's too wide, but not a label with too many lines.
 - **Should an address with no postal code be rejected?** It's printed without one. The brief lets any
   field be missing, and "protected" only means that a field is never abbreviated. So
   `[{postcode} {city}]` also drops a protected postal code, with no warning, if the city is missing.
 - **Should a template be refused if a missing group would join its neighbors?** `{a}[ {b} ]{c}` prints
   `1234` for 12 and 34 when b is missing, since a group takes its separators with it. Likewise
   `{city}[, {region} ]{postcode}` prints `Salem97301`. It's allowed, as some scripts do join fields.
-- **Should fixed text before a field have to be in a group?** Outside one, it stays when its field is
-  missing, and so may a comma: `Flat {unit}, {street}` prints `Flat, 5 Elm St`, and with a colon,
-  `Flat: 5 Elm St`. Likewise `{first} & {partner} {last}` prints `Ann & Smith`. A group cures each.
-  Refusing them would also refuse `Attn: {first} {last}`, where the text belongs to the whole line.
-  An escaped comma is fixed text too, so `[{a}\,] {b}, {c}` prints two commas when b is missing.
-- **Should a field be able to depend on another?** With no house number, `{street} {number}[/{unit}]`
-  prints unit 4 as `Hauptstr. 4`, which is another address. A template can't say "only after a
-  number" without printing the number in the same group.
 - **Should an apostrophe or a full stop end a word?** They do, so `North to N` makes `N's Road` of
   `North's Road`, and `"St." to St` makes `StJohn` of `St.John`. French needs it for `l'Avenue`.
-- **Should invisible marks in pasted text be ignored?** A mark of direction, which is common in Hebrew
-  and Arabic, gets its address rejected. A soft hyphen takes a column, and a word that has one inside
-  doesn't match its abbreviation. Nothing is removed, since the data is to be left alone.
-- **Should `#` after a pattern be a fault?** `line GERMANY # in capitals` prints all of that, as only
-  a whole line is a comment. It's allowed, since labels do have `#` on them.
-- **Should `check` refuse a template that nothing can fit,** such as one with a fixed line that's wider
-  than `max-width`? It finds no fault, and `print` rejects each address with the reason.
 
 ## Rules that must always hold
 1. No label is wider or longer than its template allows.
@@ -42,6 +22,8 @@
 9. An abbreviation changes only what it matches.
 10. Fixed text, fields and lines keep the template's order, and tidying never runs two things together.
 11. No printed line has a control character.
+12. Every label has each field that its template requires of that address.
+13. `require` only ever rejects. It never changes a label that's printed.
 
 ## Other rules that a user would notice
 - Space around a cell is dropped, and space inside it is kept. A cell with nothing visible in it is a
@@ -67,7 +49,9 @@
   - on such a line, fixed text outside a group that touches a field or has no letter or digit
   - on such a line, fixed text with nothing visible in it, such as a zero-width space by itself
   - a short form that's empty, or isn't narrower than its long form
-  - `protect` or `in` naming a field that no line prints, and `in` naming a protected one
+  - `protect`, `require`, `if` or `in` naming a field that no line prints
+  - `in` naming a protected field
+  - `require` with no field, or an `if` that isn't followed by exactly one
   - a line break other than LF or CR LF in the middle of a comment
   - a country or a limit that's given twice, and a template with no field
 - Every line that can't be parsed is reported at once. When they all parse, the first remaining

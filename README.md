@@ -33,12 +33,16 @@ line is faulty (then no label is printed), and 3 if the output couldn't be writt
 ## Addresses
 The addresses are a CSV file in UTF-8, or `-` for standard input. Cells are separated by commas,
 semicolons or tabs. The first row names the columns, and the `country` column chooses each row's
-template. Every field that the template prints needs a column, and an empty cell is a missing field.
-Names of fields and countries match whatever their case.
+template. An empty cell is a missing field. A field with no column stops the run, if any address uses
+a template that prints it. Names of fields and countries match whatever their case.
+
+Invisible marks in pasted text aren't removed. A mark of direction, which is common in Hebrew and
+Arabic, rejects the address if it's in a value that would be printed.
 
 ## Templates
 One file holds all the templates, with one statement on each line. Indenting is optional, and a
-comment is a whole line that begins with `#`.
+comment is a whole line that begins with `#`. A `#` after a pattern isn't a comment, so
+`line GERMANY # in capitals` prints all of that.
 
     country US, USA, "United States"
       max-width 28
@@ -63,6 +67,9 @@ comment is a whole line that begins with `#`.
 
 Outside a pattern, put double quotes around anything that has a space or a comma in it.
 
+`check` doesn't judge whether any address could fit. It finds no fault in a fixed line that's wider
+than `max-width`, and `print` then rejects each address with the reason.
+
 ### Patterns
 - `{city}` is a **field**.
 - Spaces and `, ; : / | & - – — · ، 、 ， ・` are **separators**. They're printed only between two
@@ -75,7 +82,8 @@ Outside a pattern, put double quotes around anything that has a space or a comma
 
 A line that prints none of its fields is left out, with its fixed text, so `line Attn: {contact}`
 needs no group. If it prints any, fixed text outside a group stays, so put text that belongs to one
-field in a group, as in `[Flat {unit}, ]{street}`. A line with no fields is always printed.
+field in a group, as in `[Flat {unit}, ]{street}`. Without the brackets, a missing unit gives
+`Flat, 5 Elm St`. A line with no fields is always printed.
 
 Where a missing field makes separators meet, one of them stays. One with both a space and punctuation
 beats plain space, which beats bare punctuation, and a tie goes to the last. But fixed text with a
@@ -91,14 +99,19 @@ colon is a heading, and keeps the separator that's written after it.
 ### Abbreviations
 A line that's too wide gets the abbreviations one at a time, in the order they're written, until it
 fits. Each replaces all of its matches in that line's fields, and a later one sees the result. Lines
-that fit, fixed text and protected fields are left alone.
+that fit, fixed text and protected fields are left alone. Lines don't wrap, so an address is rejected
+if a line is still too wide, even where the label has a line to spare.
 
 LONG matches whole words, whatever their case, and a match in capitals gets SHORT in capitals. A `*`
 at either end lets it be part of a word, so `abbreviate *straße to str.` makes `Hauptstr.`
 
+A full stop ends a word, so `abbreviate St. to St` makes `StJohn` of `St.John`. A soft hyphen inside
+a word blocks its match.
+
 ### Width
 Width is counted in the columns of a fixed-width font. An accented letter takes one, whether it's
-stored as one character or two, and a Chinese, Japanese or Korean character takes two.
+stored as one character or two, and a Chinese, Japanese or Korean character takes two. A soft hyphen
+takes one.
 
 ## What's proved, and what's tested
 The proofs start from the parsed statements of a template and the text of the address file, and end

@@ -55,3 +55,9 @@ test "no short form is refused because of its capitals" {
     }
   }
 }
+
+test "a full stop ends a word, and a soft hyphen inside one blocks its match" {
+  expect applied("St.", "St", "St.John") == "StJohn"
+  expect applied("North", "N", "North.East") == "N.East"
+  expect applied("Boulevard", "Blvd", "Boule\u{ad}vard") == "Boule\u{ad}vard"
+}

@@ -114,6 +114,7 @@ pub fn describe_unprintable(c: Char) -> Text {
 expect width("Zürich") == 6
 expect width("Zu\u{308}rich") == 6
 expect width("東京") == 4
+expect width("a\u{ad}b") == 3
 expect width("\u{2764}\u{fe0f}") == 2
 expect is_invisible("") and is_invisible(" \u{a0}\u{200b}")
 expect is_invisible("\u{2800}\u{3164}\u{fff9}\u{fffb}")

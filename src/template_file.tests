@@ -47,6 +47,11 @@ test "nothing may follow a statement" {
     == ["1: expected the end of the line. Put commas in a list, and quotes on a phrase"]
 }
 
+test "a # after a pattern is text, and a line that can't fit is no fault" {
+  expect parse(start + "line GERMANY # in capitals")["us"].patterns[1].groups[0].pieces
+    == [:fixed("GERMANY # in capitals")]
+}
+
 test "a statement can't hide in a comment" {
   expect faults(start + "# Note{each("\r", "\u{b}", "\u{85}", "\u{2028}")}protect name")
     == ["5: this comment has an unusual line break in it. Type it again"]
