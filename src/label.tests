@@ -103,3 +103,10 @@ test "a protected field stays whole, even if that gets the address rejected" {
     "           ^",
   ]
 }
+
+const roomy = "max-width 24\nmax-lines 4"
+
+test "a protected field can't be left out with its group" {
+  expect outcome([roomy, `line {a}`, `line [{b} {c}]`, "protect b"], "Eva Roth", "60327", "")
+    == `{b} is protected, but it's left out with its group because {c} is missing`
+}
