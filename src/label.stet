@@ -32,6 +32,13 @@ pub fn make(template: Template, address: Address) -> Label {
     every line in result.lines { keeps_protected_fields(line, template, address) }
   }
 
+  // A protected value is somewhere on the label, whole.
+  claim if succeeds {
+    every name in template.protected {
+      if address.values.get(name) is some(value) { prints_value(result.lines, name, value) }
+    }
+  }
+
   // No field is left out to make room, and none is printed from a group that's incomplete.
   claim if succeeds {
     every name: Text {
@@ -144,6 +151,12 @@ spec fn follows_template(lines: [Line], template: Template, address: Address) ->
 
 spec fn prints_field(lines: [Line], name: Text) -> Bool {
   any line in lines { layout.has_field(line.spans, name) }
+}
+
+spec fn prints_value(lines: [Line], name: Text, value: Text) -> Bool {
+  any line in lines {
+    any span in line.spans { span.source == :field(name) and span.text == value }
+  }
 }
 
 spec fn wants_field(template: Template, address: Address, name: Text) -> Bool {
