@@ -1,9 +1,6 @@
 # Notes
 
 ## Open questions
-- **Should an address with no postal code be rejected?** It's printed without one. The brief lets any
-  field be missing, and "protected" only means that a field is never abbreviated. So
-  `[{postcode} {city}]` also drops a protected postal code, with no warning, if the city is missing.
 - **Should a template be refused if a missing group would join its neighbors?** `{a}[ {b} ]{c}` prints
   `1234` for 12 and 34 when b is missing, since a group takes its separators with it. Likewise
   `{city}[, {region} ]{postcode}` prints `Salem97301`. It's allowed, as some scripts do join fields.
@@ -13,7 +10,8 @@
 ## Rules that must always hold
 1. No label is wider or longer than its template allows.
 2. Nothing is clipped. An address is either printed, or rejected with the reason.
-3. A protected field is printed exactly as it was given.
+3. If an address has a value for a protected field, that value is on its label, exactly as it was
+   given, or the address is rejected.
 4. Abbreviations are tried in the template's order, and only while the label doesn't fit.
 5. A missing field leaves no stray separator and no blank line.
 6. Tidying never changes the data, or the punctuation in it.
@@ -35,7 +33,7 @@
 - The file's separator is the one that splits a `country` column off the first row. If several do,
   it's the one that splits off the most fields that templates print.
 - Broken CSV quoting, or two columns with one name, stops the run.
-- A protected field in an optional group is left out with the group, like any other.
+- A field that has to be on the label and isn't gets a reason of its own, before any other reason.
 - A word ends at anything that isn't a letter or a digit, such as a hyphen or an apostrophe. A soft
   hyphen or a word joiner doesn't end one.
 - A match in capitals gets the short form as it's written if the long form has no small letters, or

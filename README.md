@@ -61,7 +61,7 @@ comment is a whole line that begins with `#`. A `#` after a pattern isn't a comm
 | `max-width N` | No line may be wider than N columns. Required. |
 | `max-lines N` | No label may have more than N lines. Required. |
 | `line PATTERN` | The next line of the label. |
-| `protect FIELD, …` | These fields are never abbreviated. |
+| `protect FIELD, …` | These fields are never abbreviated, and never left off if they have a value. |
 | `abbreviate LONG to SHORT` | A fallback for every field that isn't protected. |
 | `abbreviate LONG to SHORT in FIELD, …` | A fallback for these fields only. |
 
@@ -95,6 +95,11 @@ colon is a heading, and keeps the separator that's written after it.
 | `{city}, {region} {postcode}` | region | `Salem, 97301` |
 | `{postcode}-{extra} {city}` | extra | `97301 Salem` |
 | `Attn: {contact}, {team}` | contact | `Attn: Sales` |
+
+### Fields that have to be on the label
+An address is rejected if a protected field has a value and would be nowhere on its label, as with
+`line [{postcode} {city}]` when the city is missing. Once is enough, if the template has it in several
+places. A protected field that's missing is just missing.
 
 ### Abbreviations
 A line that's too wide gets the abbreviations one at a time, in the order they're written, until it

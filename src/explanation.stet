@@ -1,21 +1,38 @@
 // Words the reason that an address was rejected.
 import ./characters
 import ./fitting
-import ./label { Rejection }
+import ./label { Defect, Rejection }
 import ./layout { Line }
+import ./omission { Omission }
 import ./template { Template }
 
 // Returns one reason for each thing that's wrong. A reason may go on over indented lines.
 pub fn explain(rejection: Rejection, template: Template) -> List<Text> {
+  claim result.size
+    == rejection.omissions.size
+      + if rejection.defect is some(defect) { explain_defect(defect, template).size } else { 0 }
+
+  var reasons = rejection.omissions.map(omission => explain_omission(omission))
+  if rejection.defect is some(defect) { reasons.append(explain_defect(defect, template)) }
+  reasons
+}
+
+fn explain_omission(omission: Omission) -> Text {
+  names = omission.kept_out_by.map(name => "\{{name}}").join(", ")
+  verb = if omission.kept_out_by.size == 1 { "is" } else { "are" }
+  "\{{omission.field}} is protected, but it's left out with its group because {names} {verb} missing"
+}
+
+fn explain_defect(defect: Defect, template: Template) -> List<Text> {
   // An overflow gets a reason if it has too many lines, and one for each line that's too wide.
   claim result.size
-    == if rejection is :overflow(lines) {
+    == if defect is :overflow(lines) {
       Int(lines.size > template.max_lines) + lines.count(line => not fitting.fits(line, template))
     } else {
       1
     }
 
-  match rejection {
+  match defect {
     :empty => ["it has no value that the template for {template.country} prints"]
     :unprintable(field, c) => ["in \{{field}}, {characters.describe_unprintable(c)}"]
     :overflow(lines) => {

@@ -2,7 +2,8 @@
 import ./address { Address }
 import ./characters
 import ./fitting { fits }
-import ./layout { Line }
+import ./layout { Line, prints_field }
+import ./omission { Omission }
 import ./pattern { Pattern }
 import ./template { Template }
 
@@ -17,7 +18,10 @@ pub type Label { pub readonly lines: List<Line> }
   // No line is blank, or has a control character.
   claim every line in @lines { characters.is_legible(line.joined()) }
 
-pub type Rejection =
+// It has omissions, a defect or both, so that neither hides the other.
+pub data Rejection { omissions: List<Omission>, defect: Defect? }
+
+pub type Defect =
   | overflow(List<Line>)  // The abbreviated lines, of which some are too wide or too many.
   | unprintable(field: Text, Char)
   | empty
@@ -54,29 +58,48 @@ pub fn make(template: Template, address: Address) -> Label {
     result.lines == shorten_all(fill_all(template, address), template)
   }
 
-  claim if fails Rejection.overflow(lines) {
+  claim if fails Rejection { defect: some(:overflow(lines)), .. } {
     lines == shorten_all(fill_all(template, address), template)
       and (lines.size > template.max_lines or any line in lines { not fits(line, template) })
   }
 
   // The other rejections are true of the address too.
-  claim if fails Rejection.empty {
+  claim if fails Rejection { defect: some(:empty), .. } {
     every name: Text { not wants_field(template, address, name) }
   }
 
-  claim if fails Rejection.unprintable(name, _) { wants_field(template, address, name) }
-  claim if fails Rejection.unprintable(name, c) {
+  claim if fails Rejection { defect: some(:unprintable(name, _)), .. } {
+    wants_field(template, address, name)
+  }
+
+  claim if fails Rejection { defect: some(:unprintable(name, c)), .. } {
     c.is_unsafe_to_print() and address.values.get(name) is some(value) and value.char_list().has(c)
   }
 
+  // Whatever else is wrong, a rejection names just the needed fields that wouldn't be printed.
+  claim if fails Rejection { omissions, .. } {
+    every name: Text {
+      omissions.any(one => one.field == name)
+        == (omission.is_needed(template, address, name)
+          and not wants_field(template, address, name))
+    }
+  }
+
+  claim if fails Rejection { omissions, defect: none } { omissions.size > 0 }
+
   full_lines = fill_all(template, address)
-  if not full_lines.any(line => line.has_value()) { fail Rejection.empty }
-  if find_unprintable(full_lines) is some((name, c)) { fail Rejection.unprintable(name, c) }
+  omissions = omission.find_all(full_lines, template, address)
+  if not full_lines.any(line => line.has_value()) { fail Rejection { omissions, defect: :empty } }
+  if find_unprintable(full_lines) is some((name, c)) {
+    fail Rejection { omissions, defect: :unprintable(name, c) }
+  }
 
   lines = shorten_all(full_lines, template)
   if lines.size > template.max_lines or not lines.all(line => fits(line, template)) {
-    fail Rejection.overflow(lines)
+    fail Rejection { omissions, defect: :overflow(lines) }
   }
+
+  if not omissions.is_empty() { fail Rejection { omissions, defect: none } }
 
   prove every line in lines { line.spans.size > 0 and layout.is_tidy(line.spans) }
   prove every line in lines { characters.is_legible(line.joined()) } by {
@@ -147,10 +170,6 @@ spec fn follows_template(lines: [Line], template: Template, address: Address) ->
         and fitting.is_abbreviated_from(lines[index], full, template)
     }
   }
-}
-
-spec fn prints_field(lines: [Line], name: Text) -> Bool {
-  any line in lines { layout.has_field(line.spans, name) }
 }
 
 spec fn prints_value(lines: [Line], name: Text, value: Text) -> Bool {

@@ -110,3 +110,24 @@ test "a protected field can't be left out with its group" {
   expect outcome([roomy, `line {a}`, `line [{b} {c}]`, "protect b"], "Eva Roth", "60327", "")
     == `{b} is protected, but it's left out with its group because {c} is missing`
 }
+
+test "a protected field has to be printed just once, and only if it has a value" {
+  statements: List<Str> = [roomy, `line [{a} {b}]`, `line [{a} {c}]`, "line END", "protect a"]
+  expect outcome(statements, "10115", "", "Mitte") == "10115 Mitte\nEND"
+  expect outcome([roomy, `line {a}`, `line [{b} {c}]`, "protect b"], "Uta", "", "Berlin") == "Uta"
+  expect outcome(statements + ["protect a"], "60327").lines() == [
+    `{a} is protected, but it's left out with its group because {b}, {c} are missing`,
+    "it has no value that the template for XX prints",
+  ]
+}
+
+test "a field that's left out doesn't hide what overflowed" {
+  expect outcome(["max-width 3", "max-lines 1", `line {a}[ {b} {c}]`, "protect b"], "Elms", "1")
+      .lines()
+    == [
+      `{b} is protected, but it's left out with its group because {c} is missing`,
+      `line 1 is 4 columns wide, and XX allows 3 ({a} takes 4)`,
+      "    Elms",
+      "       ^",
+    ]
+}

@@ -54,6 +54,10 @@ pub fn Line.width(self) -> Int { characters.width(@text()) }
 
 pub fn Line.has_value(self) -> Bool { @spans.any(span => span.source is :field(_)) }
 
+pub fn Line.prints(self, field: Str) -> Bool {
+  @spans.any(span => span.source is :field(name) and name == field)
+}
+
 // Returns none if the pattern has fields, and none of them is printed.
 pub fn fill(pattern: Pattern, address: Address) -> Line? {
   claim if result is some(line) { is_tidy(line.spans) and line.spans.size > 0 }
@@ -164,6 +168,10 @@ pub spec fn is_wanted(pattern: Pattern, address: Address, name: Text) -> Bool {
 
 pub spec fn has_field(spans: [Span], name: Text) -> Bool {
   any span in spans { span.source == :field(name) }
+}
+
+pub spec fn prints_field(lines: [Line], name: Text) -> Bool {
+  any line in lines { has_field(line.spans, name) }
 }
 
 spec fn without_separators(spans: [Span]) -> [Span] {

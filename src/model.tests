@@ -241,15 +241,16 @@ fn Case.verdict(self) -> Verdict {
     .map(((_, printed)) => printed)
 
   fields = lines.flat_map(line => line.fields)
+  var reasons = @omissions(fields.map(((field, _)) => field))
   if fields.is_empty() {
-    return :rejection(["it has no value that the template for XX prints"])
+    return :rejection(reasons + ["it has no value that the template for XX prints"])
   }
 
   if fields.first_where(((_, text)) => text.has('\t')) is some((field, _)) {
-    return :rejection(["in \{{field.name}}, a tab can't be printed on a label"])
+    return :rejection(reasons + ["in \{{field.name}}, a tab can't be printed on a label"])
   }
 
-  var reasons = List<Text>(), texts: List<Text> = lines.map(line => line.text)
+  var texts: List<Text> = lines.map(line => line.text)
   if lines.size > @max_lines {
     texts.insert(@max_lines, "--- no room below here ---")
     heading = "the label has {lines.size} lines, and XX allows {@max_lines}"
@@ -261,6 +262,20 @@ fn Case.verdict(self) -> Verdict {
   }
 
   if reasons.is_empty() { :label(texts.join("\n")) } else { :rejection(reasons) }
+}
+
+// The reasons that are about fields which have to be among those that are `printed`.
+fn Case.omissions(self, printed: [Field]) -> List<Text> {
+  field = @protected else return []
+  if @value(field) == "" or printed.has(field) { return [] }
+  ["\{{field.name}} is protected, but it's {@absence(field)}"]
+}
+
+fn Case.absence(self, field: Field) -> Text {
+  slots = @all_lines().flat_map(line => line.slots()).filter(slot => slot.fields().has(field))
+  missing = Set.of(slots.flat_map(slot => slot.fields()).filter(other => @value(other) == ""))
+  names = missing.map(other => "\{{other.name}}").join(", ")
+  "left out with its group because {names} {if missing.size > 1 { "are" } else { "is" }} missing"
 }
 
 fn Case.too_wide(self, number: Int, line: Printed) -> Text {
@@ -357,6 +372,8 @@ test "thousands of busy cases match the model" {
   for kind in ["no value", "a tab", "the label has", "columns wide"] {
     expect reasons.count(reason => reason.contains(kind)) > 100
   }
+
+  expect reasons.count(reason => reason.contains("is protected, but")) > 50
 }
 
 fn Case.without(self, unused: [Rule]) -> Case {
