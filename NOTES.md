@@ -33,7 +33,9 @@
 - The file's separator is the one that splits a `country` column off the first row. If several do,
   it's the one that splits off the most fields that templates print.
 - Broken CSV quoting, or two columns with one name, stops the run.
-- A field that has to be on the label and isn't gets a reason of its own, before any other reason.
+- A field that has to be on the label and isn't gets a reason for each different rule that needs it.
+  These come before any other reason, such as what overflowed.
+- A field that's named `if` needs quotes if it comes first after `require`.
 - A word ends at anything that isn't a letter or a digit, such as a hyphen or an apostrophe. A soft
   hyphen or a word joiner doesn't end one.
 - A match in capitals gets the short form as it's written if the long form has no small letters, or

@@ -62,6 +62,8 @@ comment is a whole line that begins with `#`. A `#` after a pattern isn't a comm
 | `max-lines N` | No label may have more than N lines. Required. |
 | `line PATTERN` | The next line of the label. |
 | `protect FIELD, …` | These fields are never abbreviated, and never left off if they have a value. |
+| `require FIELD, …` | An address is rejected unless each of these fields is on its label. |
+| `require FIELD, … if FIELD` | The same, but only for an address in which the last field has a value. |
 | `abbreviate LONG to SHORT` | A fallback for every field that isn't protected. |
 | `abbreviate LONG to SHORT in FIELD, …` | A fallback for these fields only. |
 
@@ -97,9 +99,16 @@ colon is a heading, and keeps the separator that's written after it.
 | `Attn: {contact}, {team}` | contact | `Attn: Sales` |
 
 ### Fields that have to be on the label
-An address is rejected if a protected field has a value and would be nowhere on its label, as with
-`line [{postcode} {city}]` when the city is missing. Once is enough, if the template has it in several
-places. A protected field that's missing is just missing.
+Any field may be missing unless the template requires it. So the US template above prints a row with
+only a name as just the name, and `require street, city` would reject it. A field that has a value,
+but is left out with its group, isn't on the label. A template may have several `require` statements,
+anywhere in it, and all apply. Requiring a field doesn't protect it.
+
+An address is also rejected if a protected field has a value and would be nowhere on its label, as
+with `line [{postcode} {city}]` when the city is missing. Once is enough, if the template has it in
+several places. A protected field that's missing is just missing.
+
+The reasons name each such field, and any missing fields that kept its group out.
 
 ### Abbreviations
 A line that's too wide gets the abbreviations one at a time, in the order they're written, until it

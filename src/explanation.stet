@@ -18,9 +18,20 @@ pub fn explain(rejection: Rejection, template: Template) -> List<Text> {
 }
 
 fn explain_omission(omission: Omission) -> Text {
+  need = match omission.need {
+    :protected => "\{{omission.field}} is protected"
+    :required(none) => "\{{omission.field}} is required"
+    :required(some(condition)) => "\{{condition}} has a value, so \{{omission.field}} is required"
+  }
+
   names = omission.kept_out_by.map(name => "\{{name}}").join(", ")
-  verb = if omission.kept_out_by.size == 1 { "is" } else { "are" }
-  "\{{omission.field}} is protected, but it's left out with its group because {names} {verb} missing"
+  absence = match omission.kept_out_by.size {
+    0 => "missing"
+    1 => "left out with its group because {names} is missing"
+    else => "left out with its group because {names} are missing"
+  }
+
+  "{need}, but it's {absence}"
 }
 
 fn explain_defect(defect: Defect, template: Template) -> List<Text> {

@@ -3,7 +3,7 @@ import ./address { Address }
 import ./characters
 import ./fitting { fits }
 import ./layout { Line, prints_field }
-import ./omission { Omission }
+import ./omission { Need, Omission }
 import ./pattern { Pattern }
 import ./template { Template }
 
@@ -43,6 +43,14 @@ pub fn make(template: Template, address: Address) -> Label {
     }
   }
 
+  // Each required field is on the label, unless it's required for a field that has no value.
+  claim if succeeds {
+    every requirement in template.requirements {
+      prints_field(result.lines, requirement.field)
+        or (requirement.condition is some(other) and not address.values.has(other))
+    }
+  }
+
   // No field is left out to make room, and none is printed from a group that's incomplete.
   claim if succeeds {
     every name: Text {
@@ -78,9 +86,9 @@ pub fn make(template: Template, address: Address) -> Label {
 
   // Whatever else is wrong, a rejection names just the needed fields that wouldn't be printed.
   claim if fails Rejection { omissions, .. } {
-    every name: Text {
-      omissions.any(one => one.field == name)
-        == (omission.is_needed(template, address, name)
+    every name: Text, need: Need {
+      omissions.any(one => one.field == name and one.need == need)
+        == (omission.is_needed(template, address, name, need)
           and not wants_field(template, address, name))
     }
   }
@@ -100,6 +108,15 @@ pub fn make(template: Template, address: Address) -> Label {
   }
 
   if not omissions.is_empty() { fail Rejection { omissions, defect: none } }
+
+  prove every name in template.protected {
+    prints_field(full_lines, name) or not omission.is_needed(template, address, name, :protected)
+  }
+
+  prove every one in template.requirements {
+    prints_field(full_lines, one.field)
+      or not omission.is_needed(template, address, one.field, :required(one.condition))
+  }
 
   prove every line in lines { line.spans.size > 0 and layout.is_tidy(line.spans) }
   prove every line in lines { characters.is_legible(line.joined()) } by {

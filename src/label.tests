@@ -131,3 +131,31 @@ test "a field that's left out doesn't hide what overflowed" {
       "       ^",
     ]
 }
+
+test "the reason names every required field that isn't on the label" {
+  statements: List<Str> = [roomy, "require b, c", `line {a}`, `line {b} {c}`, "require c"]
+  expect outcome(statements, "", "5 Elm St", "97301") == "5 Elm St 97301"
+  expect outcome(statements, "Cy", "5 Elm St") == `{c} is required, but it's missing`
+  expect outcome(statements, "Bo").lines()
+    == [`{b} is required, but it's missing`, `{c} is required, but it's missing`]
+}
+
+test "a required field that's left out with its group isn't on the label" {
+  statements: List<Str> = [roomy, `line {a}`, `line [{b} {c}]`, "require b"]
+  expect outcome(statements, "Eva", "60327")
+    == `{b} is required, but it's left out with its group because {c} is missing`
+  expect outcome(statements, "Eva") == `{b} is required, but it's missing`
+}
+
+test "a field after if only has to have a value, and needn't be printed" {
+  statements: List<Str> = [roomy, `line {a}[ {b}/{c}]`, "require b if c"]
+  expect outcome(statements, "Elm St", "17", "4") == "Elm St 17/4"
+  expect outcome(statements, "Elm St", each("", "17"), each("", "\u{200b}")) == "Elm St"
+  expect outcome(statements, "Elm St", "", "4")
+    == `{c} has a value, so {b} is required, but it's missing`
+}
+
+test "a required field may be abbreviated" {
+  statements = "max-width 4\nmax-lines 1\nrequire a\nabbreviate North to N"
+  expect outcome([statements, `line {a}`], "North Rd") == "N Rd"
+}

@@ -15,9 +15,19 @@ pub type Statement =
   | max_lines(Limit)
   | line(Pattern)
   | protect(fields: List<Word>)
+  | require(fields: List<Word>, condition: Word?)
   | abbreviate(Abbreviation, fields: List<Word>)
 
-const keywords = "country, max-width, max-lines, line, protect or abbreviate"
+// The fields that the statement refers to, which some line has to print.
+pub fn Statement.field_names(self) -> List<Word> {
+  match self {
+    :protect(fields) | :require(fields, none) | :abbreviate(_, fields) => fields
+    :require(fields, some(condition)) => fields + [condition]
+    :country(_) | :max_width(_) | :max_lines(_) | :line(_) => []
+  }
+}
+
+const keywords = "country, max-width, max-lines, line, protect, require or abbreviate"
 
 // Returns none for a blank line or a comment.
 pub fn parse(line: Str) -> Statement? {
@@ -49,6 +59,7 @@ pub fn parse(line: Str) -> Statement? {
     "max-lines" => :max_lines(parse_limit(edit input))
     "line" => :line(pattern.parse(edit input))
     "protect" => :protect(parse_words(edit input, "a field's name"))
+    "require" => parse_require(edit input)
     "abbreviate" => parse_abbreviate(edit input)
     else => fail input.error_at(keyword.at, "\"{keyword.text}\" isn't a statement. Use {keywords}")
   }
@@ -94,6 +105,21 @@ fn parse_limit(edit input: scan.Scanner) -> Limit {
     word.at,
     if is_too_large { "this number is too large" } else { "expected {wanted}" },
   )
+}
+
+// Reads `FIELD, FIELD`, which may be followed by `if FIELD`.
+fn parse_require(edit input: scan.Scanner) -> Statement {
+  at = input.offset()
+  if eat_keyword(edit input, "if") {
+    fail input.error_at(at, `expected a field's name before "if"`)
+  }
+
+  fields = parse_words(edit input, "a field's name")
+  if not eat_keyword(edit input, "if") { return :require(fields, none) }
+
+  conditions = parse_words(edit input, `a field's name after "if"`)
+  [condition] = conditions else fail input.error_at(conditions[1].at, `"if" takes only one field`)
+  :require(fields, condition)
 }
 
 // Reads `LONG to SHORT`, which may be followed by `in FIELD, FIELD`.

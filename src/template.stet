@@ -7,12 +7,16 @@ pub type Limit = Int where it >= 1
 // An abbreviation, and the fields that it's kept to. With none, it's for all that aren't protected.
 pub data Fallback { abbreviation: Abbreviation, fields: List<Text> }
 
+// A field that has to be on the label. With a `condition`, it's only if that field has a value.
+pub data Requirement { field: Text, condition: Text? }
+
 pub data Template {
   country: Text,
   max_width: Limit,
   max_lines: Limit,
   patterns: List<Pattern>,
   protected: List<Text>,
+  requirements: List<Requirement>,
   fallbacks: List<Fallback>,  // These are in order of preference.
 }
 

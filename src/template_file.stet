@@ -4,7 +4,7 @@ import unicode
 import ./characters
 import ./pattern { Pattern }
 import ./statement { Statement, Word }
-import ./template { Fallback, Limit, Template, Templates }
+import ./template { Fallback, Limit, Requirement, Template, Templates }
 
 // `at` is a byte offset in the line.
 pub data Fault { line_number: Int, at: Size, message: Text }
@@ -89,9 +89,15 @@ fn Section.template(self) -> Template {
 
   claim if succeeds { result.patterns == stated_patterns(@entries) }
   claim if succeeds { are_stated_fallbacks(result.fallbacks, @entries) }
+  claim if succeeds { result.requirements == stated_requirements(@entries) }
+
+  // Only `protect` protects a field.
+  claim if succeeds {
+    every name in result.protected { is_stated_protected(name, @entries) }
+  }
 
   var max_width: Limit? = none, max_lines: Limit? = none, patterns = List<Pattern>()
-  var protected = List<Text>(), fallbacks = List<Fallback>()
+  var protected = List<Text>(), requirements = List<Requirement>(), fallbacks = List<Fallback>()
   for at, entry in @entries {
     invariant every done in @entries[..at] {
       keeps(done.statement, max_width, max_lines, protected)
@@ -99,6 +105,8 @@ fn Section.template(self) -> Template {
 
     invariant patterns == stated_patterns(@entries[..at])
     invariant are_stated_fallbacks(fallbacks, @entries[..at])
+    invariant requirements == stated_requirements(@entries[..at])
+    invariant every name in protected { is_stated_protected(name, @entries[..at]) }
 
     match entry.statement {
       :max_width(_) if max_width is not none => fail entry.fault("max-width is already set")
@@ -107,6 +115,10 @@ fn Section.template(self) -> Template {
       :max_lines(limit) => max_lines = limit
       :line(line) => patterns.push(line)
       :protect(fields) => protected.append(keys(fields))
+      :require(fields, word) => {
+        condition = word.map(name => unicode.name_key(name.text))
+        requirements.append(keys(fields).map(field => Requirement { field, condition }))
+      }
       :abbreviate(abbreviation, fields) => {
         fallbacks.push(Fallback { abbreviation, fields: keys(fields) })
       }
@@ -120,6 +132,7 @@ fn Section.template(self) -> Template {
     max_lines: max_lines else fail @lacks("a limit on its lines, as in: max-lines 5"),
     patterns,
     protected,
+    requirements,
     fallbacks,
   }
 
@@ -134,7 +147,7 @@ spec fn keeps(stated: Statement, max_width: Limit?, max_lines: Limit?, protected
     :max_width(limit) => max_width == limit
     :max_lines(limit) => max_lines == limit
     :protect(names) => every name in names { protected.has(unicode.name_key(name.text)) }
-    :country(_) | :line(_) | :abbreviate(_, _) => true
+    :country(_) | :line(_) | :require(_, _) | :abbreviate(_, _) => true
   }
 }
 
@@ -151,12 +164,30 @@ spec fn are_stated_fallbacks(fallbacks: [Fallback], entries: [Entry]) -> Bool {
   }
 }
 
+spec fn stated_requirements(entries: [Entry]) -> [Requirement] {
+  entries.flat_map(entry => requirements_in(entry.statement))
+}
+
+spec fn requirements_in(stated: Statement) -> [Requirement] {
+  :require(names, condition) = stated else return []
+  names.map(name => Requirement {
+    field: unicode.name_key(name.text),
+    condition: if condition is some(word) { unicode.name_key(word.text) } else { none },
+  })
+}
+
+spec fn is_stated_protected(field: Text, entries: [Entry]) -> Bool {
+  any entry in entries {
+    entry.statement is :protect(names)
+      and any name in names { unicode.name_key(name.text) == field }
+  }
+}
+
 fn keys(names: [Word]) -> List<Text> { names.map(name => unicode.name_key(name.text)) }
 
 // A misspelled name after `protect` would otherwise leave the real field unprotected.
 fn Entry.check_field_names(self, template: Template) {
-  (:protect(names) | :abbreviate(_, names)) = @statement else return
-  for name in names {
+  for name in @statement.field_names() {
     key = unicode.name_key(name.text)
     problem = if not template.fields().has(key) {
       "no line of this template prints a field named \"{name.text}\""

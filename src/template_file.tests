@@ -34,7 +34,8 @@ test "each template is found under every name of its country" {
 test "every line that can't be parsed is reported" {
   expect faults("country\nwidth 3\nline \{a\ncountry \"US\nline a\u{1b}b") == [
     "1: expected a country's name or code",
-    "2: \"width\" isn't a statement. Use country, max-width, max-lines, line, protect or abbreviate",
+    "2: \"width\" isn't a statement. Use country, max-width, max-lines, line, protect, require"
+      + " or abbreviate",
     `3: this { has no } to close it`,
     "4: this quote isn't closed",
     "5: the control character U+001B can't be printed on a label",
@@ -154,4 +155,31 @@ test "a fault in a late template is reported" {
 test "space inside the quotes around a phrase is dropped" {
   template = parse(start + `abbreviate " North " to " N "`)["us"]
   expect template.fallbacks[0].abbreviation.apply("North Rd") == "N Rd"
+}
+
+test "requirements may be anywhere in a template, and protect nothing" {
+  template = parse(`
+    country US
+    require Name, "postal town"
+    max-width 20
+    max-lines 3
+    line {name} {postal town} {unit} {if}
+    require "if", name if UNIT
+    abbreviate Street to St in name
+    `)["us"]
+
+  expect template.requirements.map(one => (one.field, one.condition))
+    == [("name", none), ("postal town", none), ("if", "unit"), ("name", "unit")]
+  expect template.protected == []
+}
+
+test "a faulty requirement is explained" {
+  expect faults(each("require", "require name,")) == ["1: expected a field's name"]
+  expect faults(each("require if", "require if unit")) == [`1: expected a field's name before "if"`]
+  expect faults("require name if") == [`1: expected a field's name after "if"`]
+  expect faults("require name if unit, city") == [`1: "if" takes only one field`]
+  expect faults("require name {each("city", "if unit city", "if unit if city", "ifunit")}")
+    == ["1: expected the end of the line. Put commas in a list, and quotes on a phrase"]
+  expect faults(start + "require {each("nam", "name, nam", "nam if name", "name if nam")}")
+    == [`5: no line of this template prints a field named "nam"`]
 }
