@@ -65,6 +65,7 @@ data Case {
   lines: List<ModelLine>,
   rules: List<(Rule, Field?)>,
   protected: Field?,
+  required: List<(Field, Field?)> = [],  // Each field, and the one after its `if`.
   max_width: Width,
   max_lines: Count,
   values: [Value; 3],
@@ -119,7 +120,10 @@ fn ModelLine.source(self) -> Text {
 
 // A template has to print some field, and every field that it names.
 fn Case.all_lines(self) -> List<ModelLine> {
-  named = [Field.a] + ([@protected] + @rules.map(((_, only)) => only)).filter_map(field => field)
+  named = [Field.a]
+    + ([@protected] + @rules.map(((_, only)) => only)).filter_map(field => field)
+    + @required.map(((field, _)) => field)
+    + @required.filter_map(((_, condition)) => condition)
   absent = Field.all.filter(field => {
     named.has(field) and not @lines.any(line => line.fields().has(field))
   })
@@ -136,6 +140,11 @@ fn Case.allowed_rules(self) -> List<(Rule, Field?)> {
 fn Case.template(self) -> Text {
   var text = "country XX\nmax-width {@max_width}\nmax-lines {@max_lines}"
   if @protected is some(field) { text.add("\nprotect {field.name}") }
+  for (field, condition) in @required {
+    text.add("\nrequire {field.name}")
+    if condition is some(other) { text.add(" if {other.name}") }
+  }
+
   for line in @all_lines() { text.add("\nline {line.source()}") }
   for (rule, only) in @allowed_rules() {
     text.add("\nabbreviate \"{rule.long}\" to \"{rule.short}\"")
@@ -266,12 +275,28 @@ fn Case.verdict(self) -> Verdict {
 
 // The reasons that are about fields which have to be among those that are `printed`.
 fn Case.omissions(self, printed: [Field]) -> List<Text> {
-  field = @protected else return []
-  if @value(field) == "" or printed.has(field) { return [] }
-  ["\{{field.name}} is protected, but it's {@absence(field)}"]
+  var reasons = List<Text>()
+  if @protected is some(field) and @value(field) != "" and not printed.has(field) {
+    reasons.push("\{{field.name}} is protected, but it's {@absence(field)}")
+  }
+
+  for (field, condition) in @required {
+    if printed.has(field) { continue }
+
+    reason = "\{{field.name}} is required, but it's {@absence(field)}"
+    match condition {
+      none => reasons.push(reason)
+      some(other) if @value(other) != "" => reasons.push("\{{other.name}} has a value, so {reason}")
+      some(_) => {}
+    }
+  }
+
+  Set.of(reasons).keys()
 }
 
 fn Case.absence(self, field: Field) -> Text {
+  if @value(field) == "" { return "missing" }
+
   slots = @all_lines().flat_map(line => line.slots()).filter(slot => slot.fields().has(field))
   missing = Set.of(slots.flat_map(slot => slot.fields()).filter(other => @value(other) == ""))
   names = missing.map(other => "\{{other.name}}").join(", ")
@@ -305,7 +330,10 @@ fn expect_match(case: Case) {
   }
 }
 
-test "generated cases match the model" (case: Case) { expect_match(case) }
+test "generated cases match the model" (case: Case) {
+  expect_match(case)
+  expect_match(Case { ..case, required: [] })
+}
 
 fn pick<T: Copy>(edit rng: random.Rng, choices: [T]) -> T { choices[rng.below(choices.size)] }
 
@@ -378,6 +406,25 @@ test "thousands of busy cases match the model" {
 
 fn Case.without(self, unused: [Rule]) -> Case {
   Case { ..self, lines: @all_lines(), rules: @rules.filter(((rule, _)) => not unused.has(rule)) }
+}
+
+test "busy cases with requirements match the model" {
+  set_time_limit(120s)
+  var rng = random.new(3), labels = 0, reasons = List<Text>()
+  for _ in 0..2000 {
+    required = List.filled_by(2, _ => (pick(edit rng, Field.all), random_field(edit rng)))
+    case = Case { ..random_case(edit rng), required }
+    expect_match(case)
+    match case.verdict() {
+      :label(_) => labels += 1
+      :rejection(given) => reasons.extend(given)
+    }
+  }
+
+  expect labels > 50
+  for kind in ["required, but it's missing", "required, but it's left out", "has a value, so"] {
+    expect reasons.count(reason => reason.contains(kind)) > 50
+  }
 }
 
 // The label of a template that has only this line, or "" if the address is rejected.
