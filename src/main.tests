@@ -122,3 +122,26 @@ test "the example in README.md" with scenarios {
     expect ran.stderr.ends_with("4 labels printed, 1 address rejected\n")
   })
 }
+
+test "the German example rejects a unit with no house number" with scenarios {
+  input = """
+    country,name,company,street,number,unit,postcode,city
+    DE,Eva Roth,,Hauptstraße,,4,10115,Berlin
+    DE,Jan Roth,,Hauptstraße,17,4,10115,Berlin
+    DE,Uta Roth,,Schlosshof,,,10115,Berlin
+    """
+
+  with_tool(() => {
+    write_file("t", world)
+    expect run_command("print t -", input: input) == CommandResult {
+      exit_code: 1,
+      stdout: "Jan Roth\nHauptstraße 17/4\n10115 Berlin\nGERMANY\n\n"
+        + "Uta Roth\nSchlosshof\n10115 Berlin\nGERMANY\n",
+      stderr: """
+        standard input:2: rejected: \{unit} has a value, so \{number} is required, but it's missing
+        2 labels printed, 1 address rejected
+
+        """,
+    }
+  })
+}
