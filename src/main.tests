@@ -145,3 +145,20 @@ test "the German example rejects a unit with no house number" with scenarios {
     }
   })
 }
+
+test "the examples never give two different doors one label" with scenarios {
+  country = each("US", "DE")
+  var input = "country,name,company,region,postcode,city,street,number,unit\n"
+  for street in ["", "Elm"] {
+    for number in ["", "4", "17"] {
+      for unit in ["", "4", "17"] { input.add("{country},Al,,,,,{street},{number},{unit}\n") }
+    }
+  }
+
+  with_tool(() => {
+    write_file("t", world)
+    labels = run_command("print t -", input: input).stdout.trim().split_text("\n\n")
+    expect labels.size > 10
+    expect labels.filter(label => labels.count(other => other == label) > 1) == []
+  })
+}
