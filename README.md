@@ -104,6 +104,17 @@ only a name as just the name, and `require street, city` would reject it. A fiel
 but is left out with its group, isn't on the label. A template may have several `require` statements,
 anywhere in it, and all apply. Requiring a field doesn't protect it.
 
+The German sample has these two statements:
+
+    line {street} {number}[/{unit}]
+    require number if unit
+
+Without the second, unit 4 on Hauptstraße with no house number would print as `Hauptstraße 4`, which
+is another address. With it, `Hauptstraße 17/4` and a plain `Schlosshof` still print, and that row
+gets:
+
+    rejected: {unit} has a value, so {number} is required, but it's missing
+
 An address is also rejected if a protected field has a value and would be nowhere on its label, as
 with `line [{postcode} {city}]` when the city is missing. Once is enough, if the template has it in
 several places. A protected field that's missing is just missing.

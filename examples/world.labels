@@ -22,6 +22,7 @@ country DE, Germany, Deutschland
   line {postcode} {city}
   line GERMANY
   protect name, postcode
+  require number if unit
   abbreviate Straße to Str.
   abbreviate *straße to str.
   abbreviate "am Main" to a.M. in city
