@@ -162,3 +162,20 @@ test "the examples never give two different doors one label" with scenarios {
     expect labels.filter(label => labels.count(other => other == label) > 1) == []
   })
 }
+
+// A template file with these statements after its limits.
+fn template_of(statements: [Str], max_width: Int = 24) -> Text {
+  "country XX\nmax-width {max_width}\nmax-lines 4\n{statements.join("\n")}\n"
+}
+
+test "a group with a separator at both ends is a fault for both commands" with scenarios {
+  with_tool(() => {
+    write_file("t", template_of([`line {city}[, {region} ]{postcode}`]))
+    write_file("a", "country,city,region,postcode\nXX,Salem,,97301\nXX,Salem,OR,97301\n")
+    expect run_command(each("print t a", "check t")) == refusal("""
+      t:4: this group has a separator at both ends. Move one separator outside the brackets
+          line \{city}[, \{region} ]\{postcode}
+                     ^
+      """)
+  })
+}
