@@ -69,3 +69,27 @@ test "only fixed text with a colon is a heading" {
   expect filled(`Flat {a}, {b}`, "", "5 Elm St") == "Flat, 5 Elm St"
   expect filled(`{a} {b}, {c}`, "Sales:", "", "Salem") == "Sales:, Salem"
 }
+
+// What's written between the fields of two groups, by where its comma is.
+table Gap  | text: Str {
+  between  | "], ["
+  in_left  | ", ]["
+  in_right | "][, "
+}
+
+test "fields that a pattern keeps apart stay apart, whichever are missing" {
+  gaps = [each(Gap.all), each(Gap.all), each(Gap.all), each(Gap.all)]
+  source = "[\{a}{gaps[0].text}\{b}{gaps[1].text}\{c}{gaps[2].text}Apt \{d}{gaps[3].text}\{e}]"
+  var input = scan.new(source)
+  parsed = pattern.parse(edit input) catch _ {
+    // A pattern may be refused only if one group would take both of its commas with it.
+    expect [0, 1, 2].any(at => gaps[at] is :in_right and gaps[at + 1] is :in_left)
+    return
+  }
+
+  for present in 0..32 {
+    cells: List<Text> = List.filled_by(5, at => if (present >> at) % 2 == 1 { "{at}" } else { "" })
+    line = fill(parsed, Address(["a", "b", "c", "d", "e"], cells)) else continue
+    expect line.text().replace("Apt ", "") == cells.filter(cell => cell != "").join(", ")
+  }
+}
