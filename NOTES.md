@@ -1,9 +1,6 @@
 # Notes
 
 ## Open questions
-- **Should a template be refused if a missing group would join its neighbors?** `{a}[ {b} ]{c}` prints
-  `1234` for 12 and 34 when b is missing, since a group takes its separators with it. Likewise
-  `{city}[, {region} ]{postcode}` prints `Salem97301`. It's allowed, as some scripts do join fields.
 - **Should an apostrophe or a full stop end a word?** They do, so `North to N` makes `N's Road` of
   `North's Road`, and `"St." to St` makes `StJohn` of `St.John`. French needs it for `l'Avenue`.
 

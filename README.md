@@ -80,7 +80,9 @@ than `max-width`, and `print` then rejects each address with the reason.
 - `[, Apt {unit}]` is an **optional group**, which is printed only if all of its fields have values.
   Use one for fixed text that belongs to a field, as in `[#{unit}]` or `[({region})]`. Groups don't
   nest. A separator inside the brackets goes with the group, so keep one outside if its neighbors
-  have to stay apart.
+  have to stay apart. It's a fault for a group to both begin and end with one: write
+  `{city}[, {region}] {postcode}`, since `{city}[, {region} ]{postcode}` would give `Salem97301`.
+  A pattern may still put fields side by side, as `{city}[ {ward}]{street}` does.
 
 A line that prints none of its fields is left out, with its fixed text, so `line Attn: {contact}`
 needs no group. If it prints any, fixed text outside a group stays, so put text that belongs to one

@@ -46,7 +46,7 @@ test "a group needs all of its fields" {
 }
 
 test "a separator inside a group goes with it, even if its neighbors then touch" {
-  expect filled(`{a}[ {b} ]{c}`, "12", "", "34") == "1234"
+  expect filled(each(`{a}[ {b}]{c}`, `{a}[{b} ]{c}`), "12", "", "34") == "1234"
   expect filled(`{a}[ {b}] {c}`, "12", "", "34") == "12 34"
 }
 

@@ -92,10 +92,12 @@ fn ModelLine.separator(self, at: Int) -> Separator {
   if @rest[at].separator is :nothing and is_by_word { :space } else { @rest[at].separator }
 }
 
-// The position of the group whose brackets hold the separator after slot `at`.
+// The position of the group whose brackets hold the separator after slot `at`. A group that begins
+// with a separator may not end with one.
 fn ModelLine.owner(self, at: Int) -> Int? {
+  begins_with_one = at > 0 and @owner(at - 1) == at and @separator(at - 1) is not :nothing
   match @rest[at].place {
-    :in_left if @slots()[at] is :group(_, _) => at
+    :in_left if @slots()[at] is :group(_, _) and not begins_with_one => at
     :in_right if @slots()[at + 1] is :group(_, _) => at + 1
     else => none
   }

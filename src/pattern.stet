@@ -164,9 +164,17 @@ fn parse_fixed(edit input: scan.Scanner) -> Text {
   }
 }
 
-// Refuses a separator that tidying would drop even when no field is missing.
+// Refuses a group that would take away all that keeps its neighbors apart, and a separator that
+// tidying would drop even when no field is missing.
 fn check_separators(input: scan.Scanner, items: [Item], index: Size) {
   item = items[index]
+  if item.pieces is [:separator(_), .., :separator(_)] {
+    fail input.error_at(
+      item.at,
+      "this group has a separator at both ends. Move one separator outside the brackets",
+    )
+  }
+
   if index > 0
       and items[index - 1].pieces is [.., :separator(_)]
       and item.pieces is [:separator(_), ..] {

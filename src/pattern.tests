@@ -63,6 +63,13 @@ test "a separator that would never be printed is a fault" {
     == "8: two separators meet at this bracket. Keep to one side of it"
 }
 
+test "a group with a separator at both ends is a fault, wherever it is" {
+  message = "this group has a separator at both ends. Move one separator outside the brackets"
+  expect fault(each(`{ab}[, {c} ]{d}`, `{a} [-No {c}/{d}、] {e}`, `{ab}[ {c} ]`)) == "5: {message}"
+  expect fault(`[ {a} ]{b}`) == "1: {message}"
+  expect fault(each(`{a}[, {b}] {c}`, `{a}[ {b}]{c}`, `{a}[ {b}\,]{c}`)) == "no fault"
+}
+
 test "fixed text has to show" {
   expect fault("\{a}{each("[, \{b} \u{200b}]", "\u{3164}")}\{c}")
     == "4: there's an invisible character here. Type this part again"
