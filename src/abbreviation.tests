@@ -61,3 +61,11 @@ test "a full stop ends a word, and a soft hyphen inside one blocks its match" {
   expect applied("North", "N", "North.East") == "N.East"
   expect applied("Boulevard", "Blvd", "Boule\u{ad}vard") == "Boule\u{ad}vard"
 }
+
+test "a word doesn't end at an apostrophe that has a letter after it" {
+  apostrophe = each("'", "’")
+  expect applied("North", "N", "12 North{apostrophe}s Road") == "12 North{apostrophe}s Road"
+  expect applied("Avenue", "Av", "l{apostrophe}Avenue") == "l{apostrophe}Av"
+  expect applied("North", "N", "{apostrophe}North{apostrophe}") == "{apostrophe}N{apostrophe}"
+  expect applied("North*", "N", "North{apostrophe}s") == "N{apostrophe}s"
+}
