@@ -69,3 +69,38 @@ test "a word doesn't end at an apostrophe that has a letter after it" {
   expect applied("North", "N", "{apostrophe}North{apostrophe}") == "{apostrophe}N{apostrophe}"
   expect applied("North*", "N", "North{apostrophe}s") == "N{apostrophe}s"
 }
+
+// What may stand on each side of a match, and whether that makes it part of a longer word.
+table Before | text: Str | joins: Bool {
+  nothing    | ""        | false
+  quote      | "The '"   | false
+  elision    | "l’"      | false
+  letters    | "Ke"      | true
+  both       | "d'Ke"    | true
+}
+
+table After | text: Str    | joins: Bool {
+  nothing   | ""           | false
+  quote     | "'"          | false
+  spaced    | "’ s"        | false
+  doubled   | "''s"        | false
+  digit     | "'5"         | false
+  hyphen    | "-s"         | false
+  letters   | "am's"       | true
+  straight  | "'s Road"    | true
+  curly     | "’S"         | true
+  accented  | "'e\u{301}"  | true
+  cyrillic  | "’я"         | true
+  wide      | "'東"        | true
+  joiner    | "\u{ad}'s"   | true
+  late_join | "'\u{2060}s" | true
+}
+
+test "part of a word is abbreviated only where a star allows it" {
+  (before, after) = (each(Before.all), each(After.all))
+  (left, right) = (each("", "*"), each("", "*"))
+  (long, short) = each(("North", "N"), ("Great North", "GN"), ("Queen's", "Q"), ("Route 66", "R66"))
+  is_allowed = (left == "*" or not before.joins) and (right == "*" or not after.joins)
+  expect applied("{left}{long}{right}", short, "{before.text}{long}{after.text}")
+    == "{before.text}{if is_allowed { short } else { long }}{after.text}"
+}

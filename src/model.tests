@@ -33,6 +33,8 @@ table Word | text: Str {
   capitals | "NORTH STREET"
   prefixed | "Highstreet"
   suffixed | "Northam"
+  owner    | "North's"
+  quoted   | "l'North'"
   accented | "Zu\u{308}rich,"
   marked   | "North\u{308}"
   wide     | "東京都港区"
@@ -165,12 +167,16 @@ fn Case.cell(self, field: Field) -> Text {
 
 // ## What they should give
 
-// These two only know the characters in the tables above.
+// These only know the characters in the tables above.
 fn width(text: Str) -> Int {
   text.char_list().sum(c => if c is '\u{308}' { 0 } else if Int(c) >= 0x3000 { 2 } else { 1 })
 }
 
-fn is_word_edge(beyond: u8?) -> Bool { beyond is none or beyond == ' ' or beyond == ',' }
+fn is_word_edge(beyond: u8?) -> Bool { beyond is none | some(' ' | ',' | '\'') }
+
+fn is_word_end(rest: [u8]) -> Bool {
+  is_word_edge(rest.first()) and not (rest is ['\'', next, ..] and next.is_letter())
+}
 
 fn Rule.applied(self, text: Str) -> Text {
   long = @long.replace("*", "").lower_ascii()
@@ -181,7 +187,7 @@ fn Rule.applied(self, text: Str) -> Text {
     is_match = lower.bytes[at..].starts_with(long)
       and not text.bytes[end..].starts_with("\u{308}")
       and (@long.starts_with("*") or is_word_edge(text.get(at - 1)))
-      and (@long.ends_with("*") or is_word_edge(text.get(end)))
+      and (@long.ends_with("*") or is_word_end(text.bytes[end..]))
 
     if is_match {
       is_in_capitals = text.bytes[at..end] == long.upper_ascii().bytes
