@@ -1,8 +1,7 @@
 # Notes
 
 ## Open questions
-- **Should an apostrophe or a full stop end a word?** They do, so `North to N` makes `N's Road` of
-  `North's Road`, and `"St." to St` makes `StJohn` of `St.John`. French needs it for `l'Avenue`.
+None.
 
 ## Rules that must always hold
 1. No label is wider or longer than its template allows.
@@ -33,8 +32,10 @@
 - A field that has to be on the label and isn't gets a reason for each different rule that needs it.
   These come before any other reason, such as what overflowed.
 - A field that's named `if` needs quotes if it comes first after `require`.
-- A word ends at anything that isn't a letter or a digit, such as a hyphen or an apostrophe. A soft
-  hyphen or a word joiner doesn't end one.
+- A word ends at anything that isn't a letter or a digit, such as a hyphen, except at an apostrophe
+  with a letter straight after it. A soft hyphen or a word joiner doesn't end one, and is passed over
+  on either side of the apostrophe.
+- A long form that itself ends with an apostrophe, such as `Sant'`, matches before a letter.
 - A match in capitals gets the short form as it's written if the long form has no small letters, or
   if capitals would save no room.
 - Accents count when names and abbreviations are matched. ß doesn't match SS, and Turkish İ and ı

@@ -132,6 +132,10 @@ if a line is still too wide, even where the label has a line to spare.
 LONG matches whole words, whatever their case, and a match in capitals gets SHORT in capitals. A `*`
 at either end lets it be part of a word, so `abbreviate *straße to str.` makes `Hauptstr.`
 
+A word doesn't end at an apostrophe (' or ’) that has a letter straight after it, so `North` doesn't
+match in `North's`, though `North*` does. It still matches in `'North'`. A word may begin after an
+apostrophe, so `Avenue` matches in `l'Avenue`.
+
 A full stop ends a word, so `abbreviate St. to St` makes `StJohn` of `St.John`. A soft hyphen inside
 a word blocks its match.
 

@@ -155,7 +155,17 @@ fn has_small_letters(text: Str) -> Bool { text.chars.any(c => unicode.upper_char
 
 fn is_inside_word(graphemes: [Str], at: Int) -> Bool {
   is_word_part(graphemes[..at].last_where(grapheme => not is_joiner(grapheme)) else "")
-    and is_word_part(graphemes[at..].first_where(grapheme => not is_joiner(grapheme)) else "")
+    and continues_word(graphemes[at..])
+}
+
+// A word goes on over an apostrophe that has a letter after it, as in North's. This only looks
+// ahead, so a word may still begin after one, as in l'Avenue.
+fn continues_word(rest: [Str]) -> Bool {
+  at = rest.find_where(grapheme => not is_joiner(grapheme)) else return false
+  if rest[at] is not "'" | "’" { return is_word_part(rest[at]) }
+
+  next = rest[at + 1..].first_where(grapheme => not is_joiner(grapheme)) else return false
+  next.chars.any(unicode.is_letter)
 }
 
 fn is_word_part(grapheme: Str) -> Bool { grapheme.chars.any(characters.is_letter_or_digit) }

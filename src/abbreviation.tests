@@ -70,6 +70,11 @@ test "a word doesn't end at an apostrophe that has a letter after it" {
   expect applied("North*", "N", "North{apostrophe}s") == "N{apostrophe}s"
 }
 
+test "a long form may end with an apostrophe or a full stop, whatever follows it" {
+  expect applied("Sant'", "S.", "Sant'Angelo") == "S.Angelo"
+  expect applied("Comp.", "Co.", "Comp.'s") == "Co.'s"
+}
+
 // What may stand on each side of a match, and whether that makes it part of a longer word.
 table Before | text: Str | joins: Bool {
   nothing    | ""        | false
