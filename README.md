@@ -20,7 +20,7 @@ Labels go to standard output, with a blank line between them:
     Salem, 97301
     …
 
-Rejections go to standard error, with the line of the address file and what overflowed:
+Rejections go to standard error, with the line of the address file and the reason:
 
     examples/addresses.csv:6: rejected: line 3 is 37 columns wide after trying every abbreviation, and US allows 28 ({city} takes 22, {region} takes 2, {postcode} takes 10 and is protected)
         Rancho Santa Margarita, CA 92688-1234
@@ -155,14 +155,20 @@ at the text that's written to standard output. They're about runs that finish.
   the whole file has been read. A run that gets through exits with 0 exactly if nothing was rejected.
 - Each value is the trimmed cell from its own column, and no address is printed if its template has a
   field with no column.
-- A template keeps its limits and protected fields, and its lines and abbreviations in their order.
+- A template keeps its limits, protected fields and requirements, and its lines and abbreviations in
+  their order. Only `protect` protects a field.
 
 **A label**
 - It's within the template's width and number of lines, and has no control character, line break or
   mark of direction inside a line. (Each address is checked for these, and the proof is that no label
   gets past the checks.)
+- It has each field that its template requires of that address, and each value that the address has
+  for a protected field. (Each address is checked for these too.)
+- It's the label that the template would make without its requirements.
 - Once a row has its template, it's rejected only if it still overflows after abbreviation, has an
-  unprintable character in a field that would be printed, or has no field to print.
+  unprintable character in a field that would be printed, has no field to print, or would lack a
+  required field or a protected value. The rejection holds every field that it would lack, and why
+  that's needed, whatever else is wrong.
 - Its lines are the template's, in order, less those that have fields and print none. Each has the
   fields and fixed text of its complete groups, in order, and nothing from the others.
 - Two things on a line have a separator between them exactly if the pattern has one there, outside
@@ -180,8 +186,9 @@ at the text that's written to standard output. They're about runs that finish.
 - Measuring width. The claims use the same function as the code.
 - Where a word or a letter with its accents ends, which letters count as the same, what `*` allows,
   and when a match gets capitals. The claims share these with the code too.
-- Which separator stays where several meet.
-- The words and line numbers of the messages.
+- Which separator stays where several meet, and that a missing group never runs together two things
+  that the pattern keeps apart.
+- The words and line numbers of the messages, and which missing fields they blame for a group.
 
 Labels, reasons and whole files are compared with a separate, plain model on thousands of cases, and
 the built program is run on 100,000 addresses.

@@ -35,3 +35,11 @@ code=0
 [ "$code" = 1 ]
 [ ! -s out ]
 grep -q '^huge:2: rejected: line 2 is 399999 columns wide' err
+
+echo 'require zip if street' >> templates
+awk -F, 'BEGIN { OFS = "," } NR > 1 && NR % 2 == 0 { $4 = "" } { print }' many > half
+code=0
+"$PROGRAM" print templates half > out 2> err || code=$?
+[ "$code" = 1 ]
+[ "$(grep -c '{street} has a value, so {zip} is required' err)" = 50000 ]
+grep -q '^50000 labels printed, 50000 addresses rejected' err
