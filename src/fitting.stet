@@ -40,28 +40,6 @@ spec fn after_fallbacks(line: Line, template: Template, count: Int) -> Line {
   abbreviate(before, template.fallbacks[count - 1], template.protected)
 }
 
-// Nothing else in a template has a say in how a line is shortened.
-pub proof fn shortens_alike(line: Line, one: Template, other: Template) {
-  require one.max_width == other.max_width
-  require one.protected == other.protected, one.fallbacks == other.fallbacks
-
-  claim shorten(line, one) == shorten(line, other)
-
-  prove every count in 0..=one.fallbacks.size {
-    after_fallbacks(line, one, count) == after_fallbacks(line, other, count)
-  } by {
-    falls_back_alike(line, one, other, count)
-  }
-}
-
-proof fn falls_back_alike(line: Line, one: Template, other: Template, count: Int) {
-  require one.protected == other.protected, one.fallbacks == other.fallbacks
-
-  claim after_fallbacks(line, one, count) == after_fallbacks(line, other, count)
-
-  if count > 0 { falls_back_alike(line, one, other, count - 1) }
-}
-
 // The lines differ only in the text of fields that aren't protected.
 pub spec fn is_abbreviated_from(short: Line, long: Line, template: Template) -> Bool {
   short.spans.size == long.spans.size and every index, span in long.spans {

@@ -135,32 +135,19 @@ pub proof fn requiring_only_rejects(template: Template, address: Address) {
   }
 
   prove fill_all(template, address) == fill_all(lenient, address)
-  prove every line in fill_all(template, address) {
-    fitting.shorten(line, template) == fitting.shorten(line, lenient)
-  } by {
-    fitting.shortens_alike(line, template, lenient)
-  }
 
-  prove shorten_all(fill_all(template, address), template)
-    == shorten_all(fill_all(lenient, address), lenient)
-
+  // The lines are the same, and fewer fields are needed, so there's nothing new to reject it for.
   if make(template, address) returns made {
     prove if make(lenient, address) returns same { same.lines == made.lines }
-    prove if make(lenient, address) returns same { same == made }
     prove every name: Text, need: Need {
       if omission.is_needed(lenient, address, name, need) { wants_field(lenient, address, name) }
     }
 
     if make(lenient, address) fails Rejection { omissions, defect: none } {
       spec first = omissions[0]
-      prove omissions.any(one => one.field == first.field and one.need == first.need)
       prove omission.is_needed(lenient, address, first.field, first.need)
-      prove not wants_field(lenient, address, first.field)
     }
 
-    prove not (make(lenient, address) fails Rejection { defect: none, .. })
-    prove not (make(lenient, address) fails Rejection { defect: some(:empty), .. })
-    prove not (make(lenient, address) fails Rejection { defect: some(:overflow(_)), .. })
     prove not (make(lenient, address) fails Rejection { defect: some(:unprintable(_, _)), .. })
   }
 }

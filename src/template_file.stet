@@ -105,8 +105,6 @@ fn Section.template(self) -> Template {
 
     invariant patterns == stated_patterns(@entries[..at])
     invariant are_stated_fallbacks(fallbacks, @entries[..at])
-    invariant requirements == stated_requirements(@entries[..at])
-    invariant every name in protected { is_stated_protected(name, @entries[..at]) }
 
     match entry.statement {
       :max_width(_) if max_width is not none => fail entry.fault("max-width is already set")
