@@ -42,4 +42,4 @@ code=0
 "$PROGRAM" print templates half > out 2> err || code=$?
 [ "$code" = 1 ]
 [ "$(grep -c '{street} has a value, so {zip} is required' err)" = 50000 ]
-grep -q '^50000 labels printed, 50000 addresses rejected' err
+grep -q '^50,000 labels printed, 50,000 addresses rejected' err
