@@ -1,14 +1,21 @@
 # Notes
 
 ## Open questions
-None.
+- Should a break be refused if it leaves only an invisible word beside a separator? With
+  `{company}, {team}` and a company that ends in a space and a zero-width space, the next line can
+  look like `, Billing`. It's allowed for now, since any run of spaces may break and that line shows
+  something.
+- Should a heading in the middle of a line stay with its field? With `{company}, Attn: {contact}` and
+  `break before contact`, a field is printed ahead of the break, so for now the line may end in
+  `Attn`. Writing `[Attn: {contact}]` moves them down together.
 
 ## Rules that must always hold
 1. No label is wider or longer than its template allows.
 2. Nothing is clipped. An address is either printed, or rejected with the reason.
 3. If an address has a value for a protected field, that value is on its label, exactly as it was
    given, or the address is rejected.
-4. Abbreviations are tried in the template's order, and only while the label doesn't fit.
+4. Abbreviations are tried in the template's order, and only while their line doesn't fit on the
+   number of lines that's being tried.
 5. A missing field leaves no stray separator and no blank line.
 6. Tidying never changes the data, or the punctuation in it.
 7. An optional group is printed only when all of its fields have values.
@@ -18,6 +25,12 @@ None.
 11. No printed line has a control character.
 12. Every label has each field that its template requires of that address.
 13. `require` only ever rejects. It never changes a label that's printed.
+14. Breaking loses nothing but the separator or the spaces at each break, keeps everything in order,
+    and never splits a protected value.
+15. A line breaks only where its template allows, and every resulting line shows something.
+16. An address is rejected for overflow only if no allowed breaks, at any stage of its abbreviations,
+    would make it fit.
+17. `wrap` and `break before` never change a label that would be printed without them.
 
 ## Other rules that a user would notice
 - Space around a cell is dropped, and space inside it is kept. A cell with nothing visible in it is a
@@ -31,6 +44,10 @@ None.
 - Broken CSV quoting, or two columns with one name, stops the run.
 - A field that has to be on the label and isn't gets a reason for each different rule that needs it.
   These come before any other reason, such as what overflowed.
+- In a reason, lines are numbered and counted as broken. A line that no breaking can fit counts as
+  one, and its stretches are shown as they are after every abbreviation.
+- If no stretch is too wide, but each way to fit a line would leave an invisible word on a line by
+  itself, the reason shows the whole line.
 - A field that's named `if` needs quotes if it comes first after `require`.
 - A word ends at anything that isn't a letter or a digit, such as a hyphen, except at an apostrophe
   with a letter straight after it. A soft hyphen or a word joiner doesn't end one, and is passed over
@@ -47,8 +64,9 @@ None.
   - on such a line, fixed text outside a group that touches a field or has no letter or digit
   - on such a line, fixed text with nothing visible in it, such as a zero-width space by itself
   - a short form that's empty, or isn't narrower than its long form
-  - `protect`, `require`, `if` or `in` naming a field that no line prints
-  - `in` naming a protected field
+  - `protect`, `require`, `if`, `in`, `wrap` or `break before` naming a field that no line prints
+  - `in` or `wrap` naming a protected field
+  - `wrap` or `break before` with no field, and `break` without `before`
   - `require` with no field, or an `if` that isn't followed by exactly one
   - a line break other than LF or CR LF in the middle of a comment
   - a country or a limit that's given twice, and a template with no field
