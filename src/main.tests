@@ -309,3 +309,27 @@ test "a word that an apostrophe continues is passed over for the next abbreviati
       == CommandResult { stdout: "12 North's Rd\n\n12 North’s Rd\n\n8 l'Av Foch\n\nThe 'N' Gate\n" }
   })
 }
+
+test "wrapping a protected field is a fault for both commands" with scenarios {
+  statements: List<Str> = ["wrap city, postcode", `line {city} {postcode}`, "protect postcode"]
+  with_tool(() => {
+    write_file("t", template_of(statements, max_width: 20))
+    write_file("a", "country,city,postcode\nXX,London,SW1A 1AA\n")
+    expect run_command(each("print t a", "check t")) == refusal("""
+      t:4: "postcode" is protected, so it can't be wrapped
+          wrap city, postcode
+                     ^
+      """)
+  })
+}
+
+test "a break before a field that no line prints is a fault for both commands" with scenarios {
+  with_tool(() => {
+    write_file("t", template_of([`line {city} {postcode}`, "break before region"], max_width: 20))
+    expect run_command(each("print t a", "check t")) == refusal("""
+      t:5: no line of this template prints a field named "region"
+          break before region
+                       ^
+      """)
+  })
+}

@@ -14,6 +14,8 @@ pub type Statement =
   | max_width(Limit)
   | max_lines(Limit)
   | line(Pattern)
+  | break_before(fields: List<Word>)
+  | wrap(fields: List<Word>)
   | protect(fields: List<Word>)
   | require(fields: List<Word>, condition: Word?)
   | abbreviate(Abbreviation, fields: List<Word>)
@@ -22,12 +24,14 @@ pub type Statement =
 pub fn Statement.field_names(self) -> List<Word> {
   match self {
     :protect(fields) | :require(fields, none) | :abbreviate(_, fields) => fields
+    :break_before(fields) | :wrap(fields) => fields
     :require(fields, some(condition)) => fields + [condition]
     :country(_) | :max_width(_) | :max_lines(_) | :line(_) => []
   }
 }
 
-const keywords = "country, max-width, max-lines, line, protect, require or abbreviate"
+const keywords =
+  "country, max-width, max-lines, line, break before, wrap, protect, require or abbreviate"
 
 // Returns none for a blank line or a comment.
 pub fn parse(line: Str) -> Statement? {
@@ -58,6 +62,8 @@ pub fn parse(line: Str) -> Statement? {
     "max-width" => :max_width(parse_limit(edit input))
     "max-lines" => :max_lines(parse_limit(edit input))
     "line" => :line(pattern.parse(edit input))
+    "break" => parse_break(edit input)
+    "wrap" => :wrap(parse_words(edit input, "a field's name"))
     "protect" => :protect(parse_words(edit input, "a field's name"))
     "require" => parse_require(edit input)
     "abbreviate" => parse_abbreviate(edit input)
@@ -105,6 +111,15 @@ fn parse_limit(edit input: scan.Scanner) -> Limit {
     word.at,
     if is_too_large { "this number is too large" } else { "expected {wanted}" },
   )
+}
+
+// Reads `before FIELD, FIELD`.
+fn parse_break(edit input: scan.Scanner) -> Statement {
+  if not eat_keyword(edit input, "before") {
+    fail input.error(`expected "before", as in: break before postcode`)
+  }
+
+  :break_before(parse_words(edit input, "a field's name"))
 }
 
 // Reads `FIELD, FIELD`, which may be followed by `if FIELD`.

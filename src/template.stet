@@ -15,6 +15,8 @@ pub data Template {
   max_width: Limit,
   max_lines: Limit,
   patterns: List<Pattern>,
+  break_before: List<Text>,  // A line may break before the group of each of these fields.
+  wrapped: List<Text>,       // A line may break at the spaces in these fields' values.
   protected: List<Text>,
   requirements: List<Requirement>,
   fallbacks: List<Fallback>,  // These are in order of preference.

@@ -98,6 +98,7 @@ fn Section.template(self) -> Template {
 
   var max_width: Limit? = none, max_lines: Limit? = none, patterns = List<Pattern>()
   var protected = List<Text>(), requirements = List<Requirement>(), fallbacks = List<Fallback>()
+  var break_before = List<Text>(), wrapped = List<Text>()
   for at, entry in @entries {
     invariant every done in @entries[..at] {
       keeps(done.statement, max_width, max_lines, protected)
@@ -112,6 +113,8 @@ fn Section.template(self) -> Template {
       :max_width(limit) => max_width = limit
       :max_lines(limit) => max_lines = limit
       :line(line) => patterns.push(line)
+      :break_before(fields) => break_before.append(keys(fields))
+      :wrap(fields) => wrapped.append(keys(fields))
       :protect(fields) => protected.append(keys(fields))
       :require(fields, word) => {
         condition = word.map(name => unicode.name_key(name.text))
@@ -129,6 +132,8 @@ fn Section.template(self) -> Template {
     max_width: max_width else fail @lacks("a limit on its width, as in: max-width 35"),
     max_lines: max_lines else fail @lacks("a limit on its lines, as in: max-lines 5"),
     patterns,
+    break_before,
+    wrapped,
     protected,
     requirements,
     fallbacks,
@@ -146,6 +151,7 @@ spec fn keeps(stated: Statement, max_width: Limit?, max_lines: Limit?, protected
     :max_lines(limit) => max_lines == limit
     :protect(names) => every name in names { protected.has(unicode.name_key(name.text)) }
     :country(_) | :line(_) | :require(_, _) | :abbreviate(_, _) => true
+    :break_before(_) | :wrap(_) => true
   }
 }
 
@@ -191,6 +197,8 @@ fn Entry.check_field_names(self, template: Template) {
       "no line of this template prints a field named \"{name.text}\""
     } else if @statement is :abbreviate(_, _) and template.protected.has(key) {
       "\"{name.text}\" is protected, so it can't be abbreviated"
+    } else if @statement is :wrap(_) and template.protected.has(key) {
+      "\"{name.text}\" is protected, so it can't be wrapped"
     } else {
       continue
     }

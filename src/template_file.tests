@@ -34,8 +34,8 @@ test "each template is found under every name of its country" {
 test "every line that can't be parsed is reported" {
   expect faults("country\nwidth 3\nline \{a\ncountry \"US\nline a\u{1b}b") == [
     "1: expected a country's name or code",
-    "2: \"width\" isn't a statement. Use country, max-width, max-lines, line, protect, require"
-      + " or abbreviate",
+    "2: \"width\" isn't a statement. Use country, max-width, max-lines, line, break before, wrap,"
+      + " protect, require or abbreviate",
     `3: this { has no } to close it`,
     "4: this quote isn't closed",
     "5: the control character U+001B can't be printed on a label",
@@ -182,4 +182,32 @@ test "a faulty requirement is explained" {
     == ["1: expected the end of the line. Put commas in a list, and quotes on a phrase"]
   expect faults(start + "require {each("nam", "name, nam", "nam if name", "name if nam")}")
     == [`5: no line of this template prints a field named "nam"`]
+}
+
+test "every break before and wrap applies, wherever it is in the template" {
+  template = parse(`
+    country US
+    wrap Name
+    break before ZIP, "postal town"
+    max-width 20
+    max-lines 3
+    line {name} {postal town} {zip} {before}
+    protect zip
+    break  before before
+    wrap "postal town", before
+    `)["us"]
+
+  expect template.break_before == ["zip", "postal town", "before"]
+  expect template.wrapped == ["name", "postal town", "before"]
+}
+
+test "a faulty break before or wrap is explained" {
+  expect faults(each("wrap", "wrap name,", "break before", "break before name,"))
+    == ["1: expected a field's name"]
+  expect faults(each("break", "break name", "break after name", "break beforename"))
+    == [`1: expected "before", as in: break before postcode`]
+  expect faults(start + "{each("wrap", "break before")} {each("nam", "name, nam", "nam, name")}")
+    == [`5: no line of this template prints a field named "nam"`]
+  expect faults(start + "wrap Name\nprotect name")
+    == [`5: "Name" is protected, so it can't be wrapped`]
 }
