@@ -66,7 +66,7 @@ fn abbreviate(line: Line, fallback: Fallback, protected: [Text]) -> Line {
   Line {
     spans: line.spans.map(span => {
       if not applies_to(fallback, span, protected) { return span }
-      Span { source: span.source, text: fallback.abbreviation.apply(span.text) }
+      Span { ..span, text: fallback.abbreviation.apply(span.text) }
     }),
   }
 }

@@ -5,21 +5,35 @@ import ./pattern { Group, Pattern, Piece }
 
 pub type Source = field(Text) | fixed | separator
 
+// What begins with a span, which decides whether a line may break before it.
+pub type Opening =
+  | nothing
+  | group  // A field outside brackets is a group by itself.
+  | word   // Any word of a wrapped value but the first.
+
 // A run of text that remembers where it came from. Lines stay in this form until they're printed,
 // so a comma in the data is never mistaken for a separator.
-pub data Span { source: Source, text: Text }
+pub data Span { source: Source, text: Text, opens: Opening = :nothing }
 
 pub data Line { spans: List<Span> }
 
 pub fn Line.text(self) -> Text {
   claim result == @joined()
 
+  text_of(@spans)
+}
+
+pub fn text_of(spans: [Span]) -> Text {
+  claim result == joined(spans)
+
   var text = ""
-  for span in @spans { text.add(span.text) }
+  for span in spans { text.add(span.text) }
   text
 }
 
-pub spec fn Line.joined(self) -> [u8] { @spans.flat_map(span => span.text.bytes) }
+pub spec fn Line.joined(self) -> [u8] { joined(@spans) }
+
+pub spec fn joined(spans: [Span]) -> [u8] { spans.flat_map(span => span.text.bytes) }
 
 // Nothing in the line is a control character, and all but its separators can be seen.
 pub spec fn Line.is_legible(self) -> Bool {
@@ -140,10 +154,13 @@ pub spec fn written(pattern: Pattern, address: Address) -> [Span] {
 spec fn written_group(group: Group, address: Address) -> [Span] {
   if not is_complete(group, address) { return [] }
 
-  group.pieces.map(piece => match piece {
-    :field(name) => Span { source: :field(name), text: address.values.get(name) else "" }
-    :fixed(text) => Span { source: :fixed, text }
-    :separator(text) => Span { source: :separator, text }
+  range_list(0, group.pieces.size).map(at => {
+    opens = opening(group, at)
+    match group.pieces[at] {
+      :field(name) => Span { source: :field(name), text: address.values.get(name) else "", opens }
+      :fixed(text) => Span { source: :fixed, text, opens }
+      :separator(text) => Span { source: :separator, text }
+    }
   })
 }
 
@@ -192,15 +209,22 @@ fn fill_group(group: Group, address: Address) -> List<Span> {
   }
 
   var spans = List<Span>()
-  for piece in group.pieces { spans.push(fill_piece(piece, address) else return []) }
+  for at, piece in group.pieces {
+    spans.push(fill_piece(piece, opening(group, at), address) else return [])
+  }
 
   spans
 }
 
-fn fill_piece(piece: Piece, address: Address) -> Span? {
+// A separator can't mark where its group begins, since tidying may drop it.
+fn opening(group: Group, at: Int) -> Opening {
+  if group.pieces.find_where(piece => piece is not :separator(_)) == at { :group } else { :nothing }
+}
+
+fn fill_piece(piece: Piece, opens: Opening, address: Address) -> Span? {
   match piece {
-    :field(name) => Span { source: :field(name), text: try address.values.get(name) }
-    :fixed(text) => Span { source: :fixed, text }
+    :field(name) => Span { source: :field(name), text: try address.values.get(name), opens }
+    :fixed(text) => Span { source: :fixed, text, opens }
     :separator(text) => Span { source: :separator, text }
   }
 }
