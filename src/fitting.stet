@@ -1,12 +1,45 @@
-// Abbreviates a line until it fits.
+// Abbreviates a line until it fits, and breaks it if that isn't enough.
+import ./breaks
 import ./characters
 import ./layout { Line, Span }
+import ./planning
 import ./template { Fallback, Template }
 
 pub fn fits(line: Line, template: Template) -> Bool {
   claim result == (characters.width(line.text()) <= template.max_width)
 
   line.width() <= template.max_width
+}
+
+// Returns the lines that `line` is printed on. If nothing makes it fit, that's one line, which has
+// had every fallback.
+pub fn fit(line: Line, template: Template) -> List<Line> {
+  short = shorten(line, template)
+  if not template.allows_breaks() or fits(short, template) { return [short] }
+
+  break_up(line, template) else [short]
+}
+
+// Finds the fewest lines that any stage of the abbreviations needs, and the first stage that needs
+// no more. A later stage can need more, since a short form may have fewer spaces to break at.
+fn break_up(line: Line, template: Template) -> List<Line>? {
+  var current = line, best = break_as_is(line, template)
+  for fallback in template.fallbacks {
+    next = abbreviate(current, fallback, template.protected)
+    if next == current { continue }
+
+    current = next
+    lines = break_as_is(current, template) else continue
+    if best is some(earlier) and earlier.size <= lines.size { continue }
+    best = lines
+  }
+
+  best
+}
+
+fn break_as_is(line: Line, template: Template) -> List<Line>? {
+  spans = breaks.split(line, template)
+  breaks.cut(spans, try planning.choose_edges(spans, template))
 }
 
 // Applies the template's fallbacks in order, and stops as soon as the line fits. If it never does,

@@ -22,7 +22,7 @@ pub type Label { pub readonly lines: List<Line> }
 pub data Rejection { omissions: List<Omission>, defect: Defect? }
 
 pub type Defect =
-  | overflow(List<Line>)  // The abbreviated lines, of which some are too wide or too many.
+  | overflow(List<Line>)  // The fitted lines, of which some are too wide or too many.
   | unprintable(field: Text, Char)
   | empty
 
@@ -63,11 +63,11 @@ pub fn make(template: Template, address: Address) -> Label {
 
   // Abbreviation is the only change that's made, and only an address that overflows is called one.
   claim if succeeds {
-    result.lines == shorten_all(fill_all(template, address), template)
+    result.lines == fit_all(fill_all(template, address), template)
   }
 
   claim if fails Rejection { defect: some(:overflow(lines)), .. } {
-    lines == shorten_all(fill_all(template, address), template)
+    lines == fit_all(fill_all(template, address), template)
       and (lines.size > template.max_lines or any line in lines { not fits(line, template) })
   }
 
@@ -102,7 +102,7 @@ pub fn make(template: Template, address: Address) -> Label {
     fail Rejection { omissions, defect: :unprintable(name, c) }
   }
 
-  lines = shorten_all(full_lines, template)
+  lines = fit_all(full_lines, template)
   if lines.size > template.max_lines or not lines.all(line => fits(line, template)) {
     fail Rejection { omissions, defect: :overflow(lines) }
   }
@@ -189,16 +189,11 @@ fn fill_all(template: Template, address: Address) -> List<Line> {
   template.patterns.filter_map(pattern => layout.fill(pattern, address))
 }
 
-fn shorten_all(lines: [Line], template: Template) -> List<Line> {
+fn fit_all(lines: [Line], template: Template) -> List<Line> {
   claim every name: Text { prints_field(result, name) == prints_field(lines, name) }
-  claim result.size == lines.size
-  claim every index, line in lines { result[index] == fitting.shorten(line, template) }
-  claim every index, line in lines {
-    fitting.is_abbreviated_from(result[index], line, template)
-      and (result[index].is_legible() or not line.is_legible())
-  }
+  claim result == lines.flat_map(line => fitting.fit(line, template))
 
-  lines.map(line => fitting.shorten(line, template))
+  lines.flat_map(line => fitting.fit(line, template))
 }
 
 spec fn printed_patterns(template: Template, address: Address) -> [Pattern] {

@@ -159,3 +159,39 @@ test "a required field may be abbreviated" {
   statements = "max-width 4\nmax-lines 1\nrequire a\nabbreviate North to N"
   expect outcome([statements, `line {a}`], "North Rd") == "N Rd"
 }
+
+// The outcome for a label whose lines are `{a}, {b}` and `{c}`, where a is wrapped.
+fn wrapped(max_width: Int, statements: [Str], a: Str, b: Str = "", c: Str = "") -> Text {
+  start = "max-width {max_width}\nmax-lines 3\nwrap a\nline \{a}, \{b}\nline \{c}"
+  outcome([start, statements.join("\n")], a, b, c)
+}
+
+test "a phrase is abbreviated across what would be a break, and a short form may wrap" {
+  expect wrapped(9, [`abbreviate "am Main" to a.M.`], "Offenbach am Main Ost")
+    == "Offenbach\na.M. Ost"
+  expect wrapped(6, [`abbreviate Postfiliale to "P Fil."`], "Alte Postfiliale") == "Alte P\nFil."
+}
+
+test "a line may fit before an abbreviation that takes its spaces away" {
+  expect wrapped(4, [`abbreviate "Post Box" to POBox`], "Post Box") == "Post\nBox"
+}
+
+test "no break leaves a line that shows nothing" {
+  blank = each("\u{a0}", "\u{200b}", "\u{2800}")
+  expect wrapped(5, [], "ab cd {blank} efghi") == "ab\ncd {blank}\nefghi"
+}
+
+test "a protected value moves down whole" {
+  expect wrapped(12, ["protect b", "break before b"], "London", "SW1A 1AA") == "London\nSW1A 1AA"
+}
+
+test "a label that's too long once it's broken is shown as broken" {
+  expect wrapped(8, [], "Harbor Dental Group", c: "5 Elm St") == """
+    the label has 4 lines, and XX allows 3
+        Harbor
+        Dental
+        Group
+        --- no room below here ---
+        5 Elm St
+    """
+}

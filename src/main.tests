@@ -164,8 +164,8 @@ test "the examples never give two different doors one label" with scenarios {
 }
 
 // A template file with these statements after its limits.
-fn template_of(statements: [Str], max_width: Int = 24) -> Text {
-  "country XX\nmax-width {max_width}\nmax-lines 4\n{statements.join("\n")}\n"
+fn template_of(statements: [Str], max_width: Int = 24, max_lines: Int = 4) -> Text {
+  "country XX\nmax-width {max_width}\nmax-lines {max_lines}\n{statements.join("\n")}\n"
 }
 
 test "a group with a separator at both ends is a fault for both commands" with scenarios {
@@ -331,5 +331,120 @@ test "a break before a field that no line prints is a fault for both commands" w
           break before region
                        ^
       """)
+  })
+}
+
+test "a line breaks before the latest field that it can, if a line is spare" with scenarios {
+  template = template_of(
+    [
+      `line {name}`,
+      `line {company}`,
+      `line {street}`,
+      `line {city}, {region} {postcode}`,
+      "protect postcode",
+      "break before region, postcode",
+    ],
+    max_width: 28,
+  )
+  with_tool(() => {
+    ran = print_rows(template, [
+      "country,name,company,street,city,region,postcode",
+      "XX,Bo Li,,9 Main Street,Rancho Santa Margarita,CA,92688-1234",
+      "XX,Cy Orr,Acme,9 Main Street,Rancho Santa Margarita,CA,92688-1234",
+      "XX,Di Fox,,9 Main Street,Rancho Santa Margarita,,92688-1234",
+      "XX,Ann Lee,,5 Elm Street,Salem,OR,97301",
+    ])
+    expect ran.exit_code == 1
+    expect ran.stdout.split_text("\n\n") == [
+      "Bo Li\n9 Main Street\nRancho Santa Margarita, CA\n92688-1234",
+      "Di Fox\n9 Main Street\nRancho Santa Margarita\n92688-1234",
+      "Ann Lee\n5 Elm Street\nSalem, OR 97301\n",
+    ]
+    expect ran.stderr.starts_with("a:3: rejected: the label has 5 lines, and XX allows 4\n")
+  })
+}
+
+test "a line breaks before a group, and between fields that touch" with scenarios {
+  template = template_of(
+    [
+      "break before unit",
+      `line {street}[, Apt {unit}]`,
+      `line {region}{city}{block}`,
+      "break before block",
+    ],
+    max_width: 20,
+    max_lines: 3,
+  )
+  with_tool(() => {
+    ran = print_rows(template, [
+      "country,street,unit,region,city,block",
+      "XX,1200 Lakeshore Drive,2B,,,",
+      "XX,9 Lakeshore Rd,1204,,,",
+      "XX,,,東京都,千代田区,丸の内1-2-3",
+    ])
+    expect ran == CommandResult {
+      stdout: "1200 Lakeshore Drive\nApt 2B\n\n9 Lakeshore Rd\nApt 1204\n\n"
+        + "東京都千代田区\n丸の内1-2-3\n",
+    }
+  })
+}
+
+test "a wrapped value breaks at its spaces, and meets a requirement" with scenarios {
+  template =
+    template_of([`line {company}`, "wrap company", "require company"], max_width: 16, max_lines: 3)
+  with_tool(() => {
+    ran = print_rows(template, [
+      "country,company",
+      `XX,"Smith, Jones,   Brown & Co."`,
+      "XX,Lakeside Regional Medical Center",
+      "XX,Die Friedrich-Ebert-Stiftung",
+      "XX,Bank of St.\u{a0}Augustine",
+    ])
+    expect ran.exit_code == 1
+    expect ran.stdout.split_text("\n\n") == [
+      "Smith, Jones,\nBrown & Co.",
+      "Lakeside\nRegional Medical\nCenter",
+      "Bank of\nSt.\u{a0}Augustine\n",
+    ]
+  })
+}
+
+test "the abbreviations start again for each number of lines" with scenarios {
+  template = template_of(
+    [
+      `line {company}`,
+      "wrap company",
+      "abbreviate Incorporated to Inc.",
+      "abbreviate International to Intl",
+    ],
+    max_width: 20,
+  )
+  with_tool(() => {
+    ran = print_rows(template, [
+      "country,company",
+      "XX,Acme Tools Incorporated",
+      "XX,Lakeside Medical Supply Incorporated",
+      "XX,Harbor International Freight Lines Incorporated",
+    ])
+    expect ran == CommandResult {
+      stdout: "Acme Tools Inc.\n\nLakeside Medical\nSupply Incorporated\n\n"
+        + "Harbor International\nFreight Lines Inc.\n",
+    }
+  })
+}
+
+test "a break between fields is preferred to one inside a value" with scenarios {
+  template = template_of([`line {company}, {team}`, "wrap company, team", "break before team"])
+  with_tool(() => {
+    ran = print_rows(template, [
+      "country,company,team",
+      "XX,Acme,Accounts Payable Office",
+      "XX,Lakeside Regional Medical Center,Billing",
+      "XX,,Office of the Dean of Arts",
+    ])
+    expect ran == CommandResult {
+      stdout: "Acme\nAccounts Payable Office\n\nLakeside Regional\nMedical Center, Billing\n\n"
+        + "Office of the Dean of\nArts\n",
+    }
   })
 }

@@ -33,3 +33,7 @@ pub fn Template.fields(self) -> List<Text> {
 
   @patterns.flat_map(pattern => pattern.fields())
 }
+
+pub fn Template.allows_breaks(self) -> Bool {
+  not (@break_before.is_empty() and @wrapped.is_empty())
+}
