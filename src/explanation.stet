@@ -1,4 +1,5 @@
 // Words the reason that an address was rejected.
+import ./breaks
 import ./characters
 import ./fitting
 import ./label { Defect, Rejection }
@@ -70,7 +71,36 @@ fn too_many_lines(lines: [Line], template: Template) -> Text {
 }
 
 fn too_wide(line_number: Int, line: Line, template: Template) -> Text {
-  width = line.width()
+  tried = if template.fallbacks.is_empty() { "" } else { " after trying every abbreviation" }
+  limit = "{template.country} allows {template.max_width}"
+  stretches = wide_stretches(line, template)
+  if stretches.is_empty() {
+    width = line.width()
+    shown = show_excess(line, width, template)
+    return "line {line_number} is {width} columns wide{tried}, and {limit}{shown}"
+  }
+
+  var reason = "line {line_number} is too wide wherever it's broken{tried}, and {limit}"
+  for stretch in stretches {
+    width = stretch.width()
+    reason.add("\n  this stretch is {width} columns wide{show_excess(stretch, width, template)}")
+  }
+
+  reason
+}
+
+// Returns nothing for a line that has nowhere to break, since that's explained as a whole.
+fn wide_stretches(line: Line, template: Template) -> List<Line> {
+  if not template.allows_breaks() { return [] }
+
+  stretches = breaks.stretches(line, template)
+  if stretches.size == 1 { return [] }
+
+  stretches.filter(stretch => not fitting.fits(stretch, template))
+}
+
+// What each field takes, and then the text, with a mark under each column that there's no room for.
+fn show_excess(line: Line, width: Int, template: Template) -> Text {
   limit = template.max_width
   contents = line.spans.filter_map(span => {
     :field(name) = span.source else return none
@@ -78,10 +108,6 @@ fn too_wide(line_number: Int, line: Line, template: Template) -> Text {
     "\{{name}} takes {characters.width(span.text)}{note}"
   })
 
-  var reason = "line {line_number} is {width} columns wide"
-  if not template.fallbacks.is_empty() { reason.add(" after trying every abbreviation") }
-  reason.add(", and {template.country} allows {limit}")
-  if not contents.is_empty() { reason.add(" ({contents.join(", ")})") }
-  reason.add("\n    {line.text()}\n    {" ".repeat(limit)}{"^".repeat(width - limit)}")
-  reason
+  shares = if contents.is_empty() { "" } else { " ({contents.join(", ")})" }
+  "{shares}\n    {line.text()}\n    {" ".repeat(limit)}{"^".repeat(width - limit)}"
 }

@@ -195,3 +195,32 @@ test "a label that's too long once it's broken is shown as broken" {
         5 Elm St
     """
 }
+
+test "each stretch that's too wide is shown, abbreviated, under its line's number as broken" {
+  statements: List<Str> = [
+    "max-width 8\nmax-lines 9\nwrap a, c\nprotect b\nabbreviate *straße to str.",
+    `line {c}`,
+    `line {a} {b}`,
+  ]
+  expect outcome(statements, "Hauptstraße am Tor", "60327", "Eva Marie") == """
+    line 3 is too wide wherever it's broken after trying every abbreviation, and XX allows 8
+      this stretch is 9 columns wide (\{a} takes 9)
+        Hauptstr.
+                ^
+      this stretch is 9 columns wide (\{a} takes 3, \{b} takes 5 and is protected)
+        Tor 60327
+                ^
+    """
+}
+
+test "a line with nowhere to break is explained as if the template allowed no breaks" {
+  expect wrapped(6, ["break before b"], "1234567") == outcome(small, "1234567")
+}
+
+test "a line that could only fit by leaving a blank one is shown whole" {
+  expect wrapped(5, [], "abcde \u{a0} fghij").lines() == [
+    `line 1 is 13 columns wide, and XX allows 5 ({a} takes 13)`,
+    "    abcde \u{a0} fghij",
+    "         ^^^^^^^^",
+  ]
+}

@@ -406,6 +406,9 @@ test "a wrapped value breaks at its spaces, and meets a requirement" with scenar
       "Lakeside\nRegional Medical\nCenter",
       "Bank of\nSt.\u{a0}Augustine\n",
     ]
+    expect ran.stderr.contains(
+      "24 columns wide (\{company} takes 24)\n    Friedrich-Ebert-Stiftung"
+    )
   })
 }
 
@@ -446,5 +449,37 @@ test "a break between fields is preferred to one inside a value" with scenarios 
       stdout: "Acme\nAccounts Payable Office\n\nLakeside Regional\nMedical Center, Billing\n\n"
         + "Office of the Dean of\nArts\n",
     }
+  })
+}
+
+test "a heading keeps its field, and broken lines share the spare ones" with scenarios {
+  template = template_of(
+    [
+      `line Attn: {contact}`,
+      `line {company}`,
+      `line {street}`,
+      "wrap company, street",
+      "break before contact",
+    ],
+    max_width: 16,
+  )
+  with_tool(() => {
+    ran = print_rows(template, [
+      "country,contact,company,street",
+      "XX,Maria Hernandez,Acme,5 Elm St",
+      "XX,Bo Li,Harbor Dental Group,5 Elm St",
+      "XX,Cy Orr,Harbor Dental Group,1200 Lakeshore Drive",
+      "XX,,Harbor Dental Group,1200 Lakeshore Drive",
+    ])
+    expect ran.exit_code == 1
+    expect ran.stdout.split_text("\n\n") == [
+      "Attn: Bo Li\nHarbor Dental\nGroup\n5 Elm St",
+      "Harbor Dental\nGroup\n1200 Lakeshore\nDrive\n",
+    ]
+    expect ran.stderr.lines().filter(line => not line.starts_with(" ")) == [
+      `a:2: rejected: line 1 is 21 columns wide, and XX allows 16 ({contact} takes 15)`,
+      "a:4: rejected: the label has 5 lines, and XX allows 4",
+      "2 labels printed, 2 addresses rejected",
+    ]
   })
 }
