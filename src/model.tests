@@ -2,7 +2,7 @@
 // its rejection, with a plain model of what README.md says. It calls none of the program's code.
 import random
 import ./batch
-import ./report { Rejected }
+import ./report { Rejected, Report }
 import ./template_file
 
 type Field = a | b | c
@@ -40,6 +40,9 @@ table Word | text: Str {
   wide     | "東京都港区"
   comma    | ","
   tabbed   | "x\ty"
+  gapped   | "Elm   Rd"
+  glued    | "St.\u{a0}Ann"
+  hollow   | "Northam \u{a0} Eastham"
 }
 
 table Rule | long: Str      | short: Str {
@@ -61,13 +64,15 @@ table Padding | around: Str | alone: Str {
 data ModelLine { first: Slot, rest: List<Link> } where rest.size <= 3
 type Value = List<Word> where it.size <= 2
 type Width = Int where 4 <= it <= 30
-type Count = Int where 1 <= it <= 4
+type Count = Int where 1 <= it <= 8
 
 data Case {
   lines: List<ModelLine>,
   rules: List<(Rule, Field?)>,
   protected: Field?,
   required: List<(Field, Field?)> = [],  // Each field, and the one after its `if`.
+  break_before: List<Field> = [],
+  wrapped: List<Field> = [],
   max_width: Width,
   max_lines: Count,
   values: [Value; 3],
@@ -126,6 +131,8 @@ fn ModelLine.source(self) -> Text {
 fn Case.all_lines(self) -> List<ModelLine> {
   named = [Field.a]
     + ([@protected] + @rules.map(((_, only)) => only)).filter_map(field => field)
+    + @break_before
+    + @wrapped
     + @required.map(((field, _)) => field)
     + @required.filter_map(((_, condition)) => condition)
   absent = Field.all.filter(field => {
@@ -141,6 +148,8 @@ fn Case.allowed_rules(self) -> List<(Rule, Field?)> {
   @rules.filter(((_, only)) => only is none or only != @protected)
 }
 
+fn Case.wraps(self, field: Field) -> Bool { @wrapped.has(field) and field != @protected }
+
 fn Case.template(self) -> Text {
   var text = "country XX\nmax-width {@max_width}\nmax-lines {@max_lines}"
   if @protected is some(field) { text.add("\nprotect {field.name}") }
@@ -149,7 +158,9 @@ fn Case.template(self) -> Text {
     if condition is some(other) { text.add(" if {other.name}") }
   }
 
+  for field in @break_before { text.add("\nbreak before {field.name}") }
   for line in @all_lines() { text.add("\nline {line.source()}") }
+  for field in Field.all.filter(field => @wraps(field)) { text.add("\nwrap {field.name}") }
   for (rule, only) in @allowed_rules() {
     text.add("\nabbreviate \"{rule.long}\" to \"{rule.short}\"")
     if only is some(field) { text.add(" in {field.name}") }
@@ -202,15 +213,38 @@ fn Rule.applied(self, text: Str) -> Text {
   out.into_text() else panic("only whole characters are replaced")
 }
 
-// A line as it's printed, and the text of each field in it.
-data Printed { text: Text, fields: List<(Field, Text)> }
+// A line or a part of one as it's printed, and the text of each field in it. `gap` is what stands
+// before it, unless the line breaks there.
+data Printed {
+  text: Text = "",
+  fields: List<(Field, Text)> = [],
+  gap: Text = "",
+  is_in_value: Bool = false,
+}
+
+fn joined(parts: [Printed]) -> Printed {
+  Printed {
+    text: parts[0].text + parts[1..].map(part => part.gap + part.text).join(""),
+    fields: parts.flat_map(part => part.fields),
+  }
+}
 
 fn Case.is_present(self, slot: Slot) -> Bool { slot.fields().all(field => @value(field) != "") }
 
-// `values` has each field's text.
-fn Case.printed(self, line: ModelLine, values: [Text]) -> Printed {
+// A field's text after the first `stage` rules.
+fn Case.abbreviated(self, field: Field, stage: Int) -> Text {
+  var text = @value(field)
+  for (rule, only) in @allowed_rules()[..stage] {
+    if field != @protected and (only is none or only == field) { text = rule.applied(text) }
+  }
+
+  text
+}
+
+// The line, cut wherever it may break.
+fn Case.stretches(self, line: ModelLine, stage: Int) -> List<Printed> {
   slots = line.slots()
-  var text = "", fields = List<(Field, Text)>(), previous: Int? = none
+  var parts: List<Printed> = [Printed {}], previous: Int? = none
   for at, slot in slots {
     if not @is_present(slot) { continue }
 
@@ -221,43 +255,97 @@ fn Case.printed(self, line: ModelLine, values: [Text]) -> Printed {
       if separator.strength >= strongest.strength { strongest = separator }
     }
 
-    text.add(strongest.text)
-    text.add(match slot {
-      :field(field) => values[Int(field)]
-      :group(first, second) => "Apt {values[Int(first)]}/{values[Int(second)]}"
-      :word => "North"
-    })
+    if slot.fields().any(field => @break_before.has(field)) and joined(parts).fields.size > 0 {
+      parts.push(Printed { gap: strongest.text })
+    } else {
+      add_text(edit parts, strongest.text)
+    }
 
-    fields.append(slot.fields().map(field => (field, values[Int(field)])))
+    match slot {
+      :field(field) => @add_value(edit parts, field, stage)
+      :group(first, second) => {
+        add_text(edit parts, "Apt ")
+        @add_value(edit parts, first, stage)
+        add_text(edit parts, "/")
+        @add_value(edit parts, second, stage)
+      }
+      :word => add_text(edit parts, "North")
+    }
+
     previous = at
   }
 
-  Printed { text, fields }
+  parts
 }
 
-fn Case.shortened(self, line: ModelLine) -> Printed {
-  var values: List<Text> = Field.all.map(field => @value(field))
-  for (rule, only) in @allowed_rules() {
-    if width(@printed(line, values).text) <= @max_width { break }
-    for field in Field.all {
-      if field != @protected and (only is none or only == field) {
-        values[Int(field)] = rule.applied(values[Int(field)])
-      }
+fn add_text(edit parts: List<Printed>, text: Str) { parts[parts.size - 1].text.add(text) }
+
+fn Case.add_value(self, edit parts: List<Printed>, field: Field, stage: Int) {
+  value = @abbreviated(field, stage)
+  words: List<Str> = if @wraps(field) { value.split_text(" ") } else { [value] }
+  var gap = ""
+  for word in words {
+    if word != "" {
+      if gap != "" { parts.push(Printed { gap, is_in_value: true }) }
+      add_text(edit parts, word)
+      parts[parts.size - 1].fields.push((field, word))
+      gap = ""
+    }
+
+    gap.add(" ")
+  }
+}
+
+fn Case.unbroken(self) -> Case {
+  Case { ..self, lines: @all_lines(), break_before: [], wrapped: [] }
+}
+
+fn Case.whole(self, line: ModelLine, stage: Int) -> Printed {
+  @unbroken().stretches(line, stage)[0]
+}
+
+// Every way to put the parts from `start` on into `count` lines that fit, as where each line ends.
+fn Case.ways(self, parts: [Printed], start: Int, count: Int) -> List<List<Int>> {
+  if count == 0 {
+    return if start == parts.size { [[]] } else { [] }
+  }
+
+  var ways = List<List<Int>>()
+  for end in start + 1..=parts.size {
+    text = joined(parts[start..end]).text
+    if width(text) > @max_width { break }
+    if text.chars.all(c => c is ' ' | '\u{a0}') { continue }
+    for rest in @ways(parts, end, count - 1) { ways.push([end] + rest) }
+  }
+
+  ways
+}
+
+fn Case.fitted(self, line: ModelLine) -> List<Printed> {
+  stages = List
+    .filled_by(@allowed_rules().size + 1, stage => @stretches(line, stage))
+    .filter(parts => parts.all(part => width(part.text) <= @max_width))
+  for count in 1..=(stages.map(parts => parts.size).max() else 0) {
+    for parts in stages {
+      ends = @ways(parts, 0, count).max_by(way => {
+        (-way[..count - 1].count(end => parts[end].is_in_value), copy way)
+      }) else continue
+
+      return List.filled_by(count, at => joined(parts[(ends.get(at - 1) else 0)..ends[at]]))
     }
   }
 
-  @printed(line, values)
+  [@whole(line, @allowed_rules().size)]
 }
 
 type Verdict = label(Text) | rejection(reasons: List<Text>)
 
 fn Case.verdict(self) -> Verdict {
   lines = @all_lines()
-    .map(line => (line, @shortened(line)))
-    .filter(((line, printed)) => line.fields().is_empty() or not printed.fields.is_empty())
-    .map(((_, printed)) => printed)
+    .flat_map(line => @fitted(line).map(printed => (line, printed)))
+    .filter(((line, _)) => line.fields().is_empty() or not @whole(line, 0).fields.is_empty())
 
-  fields = lines.flat_map(line => line.fields)
+  fields = lines.flat_map(((_, printed)) => printed.fields)
   var reasons = @omissions(fields.map(((field, _)) => field))
   if fields.is_empty() {
     return :rejection(reasons + ["it has no value that the template for XX prints"])
@@ -267,15 +355,15 @@ fn Case.verdict(self) -> Verdict {
     return :rejection(reasons + ["in \{{field.name}}, a tab can't be printed on a label"])
   }
 
-  var texts: List<Text> = lines.map(line => line.text)
+  var texts: List<Text> = lines.map(((_, printed)) => printed.text)
   if lines.size > @max_lines {
     texts.insert(@max_lines, "--- no room below here ---")
     heading = "the label has {lines.size} lines, and XX allows {@max_lines}"
     reasons.push(([heading] + texts).join("\n    "))
   }
 
-  for at, line in lines {
-    if width(line.text) > @max_width { reasons.push(@too_wide(at + 1, line)) }
+  for at, (line, printed) in lines {
+    if width(printed.text) > @max_width { reasons.push(@too_wide(at + 1, line)) }
   }
 
   if reasons.is_empty() { :label(texts.join("\n")) } else { :rejection(reasons) }
@@ -311,26 +399,40 @@ fn Case.absence(self, field: Field) -> Text {
   "left out with its group because {names} {if missing.size > 1 { "are" } else { "is" }} missing"
 }
 
-fn Case.too_wide(self, number: Int, line: Printed) -> Text {
-  tried = if @allowed_rules().is_empty() { "" } else { " after trying every abbreviation" }
+fn Case.too_wide(self, number: Int, line: ModelLine) -> Text {
+  stage = @allowed_rules().size
+  tried = if stage == 0 { "" } else { " after trying every abbreviation" }
+  limit = "{tried}, and XX allows {@max_width}"
+  parts = @stretches(line, stage)
+  wide = parts.filter(part => width(part.text) > @max_width)
+  if parts.size == 1 or wide.is_empty() {
+    whole = @whole(line, stage)
+    return "line {number} is {width(whole.text)} columns wide{limit}{@excess(whole)}"
+  }
+
+  shown = wide.map(part => "\n  this stretch is {width(part.text)} columns wide{@excess(part)}")
+  "line {number} is too wide wherever it's broken{limit}{shown.join("")}"
+}
+
+fn Case.excess(self, line: Printed) -> Text {
   shares = line.fields.map(((field, text)) => {
     note = if field == @protected { " and is protected" } else { "" }
     "\{{field.name}} takes {width(text)}{note}"
   })
 
   detail = if shares.is_empty() { "" } else { " ({shares.join(", ")})" }
-  [
-    "line {number} is {width(line.text)} columns wide{tried}, and XX allows {@max_width}{detail}",
-    line.text,
-    " ".repeat(@max_width).pad_end(width(line.text), '^'),
-  ].join("\n    ")
+  [detail, line.text, " ".repeat(@max_width).pad_end(width(line.text), '^')].join("\n    ")
 }
 
 // ## The comparison
 
+fn Case.run(self) -> Report {
+  cells = Field.all.map(field => @cell(field)).join(",")
+  batch.run(template_file.parse(@template()), "country,a,b,c\nXX,{cells}")
+}
+
 fn expect_match(case: Case) {
-  cells = Field.all.map(field => case.cell(field)).join(",")
-  report = batch.run(template_file.parse(case.template()), "country,a,b,c\nXX,{cells}")
+  report = case.run()
   given = report.rejections.map(rejected => rejected.reasons)
   match case.verdict() {
     :label(text) => expect report.sheet == "{text}\n" and given == []
@@ -341,6 +443,7 @@ fn expect_match(case: Case) {
 test "generated cases match the model" (case: Case) {
   expect_match(case)
   expect_match(Case { ..case, required: [] })
+  expect_match(Case { ..case.unbroken(), required: [] })
 }
 
 fn pick<T: Copy>(edit rng: random.Rng, choices: [T]) -> T { choices[rng.below(choices.size)] }
@@ -431,6 +534,34 @@ test "busy cases with requirements match the model" {
 
   expect labels > 50
   for kind in ["required, but it's missing", "required, but it's left out", "has a value, so"] {
+    expect reasons.count(reason => reason.contains(kind)) > 50
+  }
+}
+
+test "busy cases with breaks match the model, and keep each label that needs none" {
+  set_time_limit(120s)
+  var rng = random.new(4), kept = 0, saved = 0, reasons = List<Text>()
+  for _ in 0..2500 {
+    case = Case {
+      ..random_case(edit rng),
+      break_before: Field.all.filter(_ => rng.below(3) > 0),
+      wrapped: Field.all.filter(_ => rng.below(3) > 0),
+      max_lines: 3 + rng.below(6),
+    }
+
+    expect_match(case)
+    (made, plain) = (case.run(), case.unbroken().run())
+    if plain.printed == 1 {
+      expect made.sheet == plain.sheet
+      kept += 1
+    } else {
+      saved += made.printed
+      reasons.append(made.rejections.flat_map(rejected => rejected.reasons))
+    }
+  }
+
+  expect kept > 200 and saved > 200
+  for kind in ["the label has", "this stretch", "columns wide after"] {
     expect reasons.count(reason => reason.contains(kind)) > 50
   }
 }
