@@ -1,8 +1,8 @@
 # labels
 
 Lays out postal addresses as labels. You write a template for each country, and it tidies up around
-missing fields and abbreviates until each label fits. An address that still won't fit is rejected
-with the reason, and never clipped. No postal rules are built in.
+missing fields, and abbreviates and breaks lines until each label fits. An address that still won't
+fit is rejected with the reason, and never clipped. No postal rules are built in.
 
 Build it with `stet build`, which writes tmp/main. Then:
 
@@ -22,10 +22,18 @@ Labels go to standard output, with a blank line between them:
 
 Rejections go to standard error, with the line of the address file and the reason:
 
-    examples/addresses.csv:6: rejected: line 3 is 37 columns wide after trying every abbreviation, and US allows 28 ({city} takes 22, {region} takes 2, {postcode} takes 10 and is protected)
-        Rancho Santa Margarita, CA 92688-1234
-                                    ^^^^^^^^^
-    4 labels printed, 1 address rejected
+    examples/addresses.csv:7: rejected: the label has 5 lines, and US allows 4
+        Cy Orr
+        Lakeside Regional Medical
+        Center
+        5 Elm Street
+        --- no room below here ---
+        Salem, OR 97301
+    examples/addresses.csv:8: rejected: line 1 is too wide wherever it's broken after trying every abbreviation, and DE allows 24
+      this stretch is 28 columns wide ({company} takes 28)
+        Rechtsschutzversicherungs-AG
+                                ^^^^
+    5 labels printed, 2 addresses rejected
 
 The exit code is 0 if every address was printed, 1 if any was rejected, 2 if a file or the command
 line is faulty (then no label is printed), and 3 if the output couldn't be written.
@@ -51,6 +59,8 @@ comment is a whole line that begins with `#`. A `#` after a pattern isn't a comm
       line {company}
       line {number} {street}[, Apt {unit}]
       line {city}, {region} {postcode}
+      wrap company
+      break before unit, region
       protect name, postcode
       abbreviate Boulevard to Blvd in street
       abbreviate North to N in street
@@ -61,7 +71,9 @@ comment is a whole line that begins with `#`. A `#` after a pattern isn't a comm
 | `max-width N` | No line may be wider than N columns. Required. |
 | `max-lines N` | No label may have more than N lines. Required. |
 | `line PATTERN` | The next line of the label. |
-| `protect FIELD, …` | These fields are never abbreviated, and never left off if they have a value. |
+| `break before FIELD, …` | A line that's too wide may break just before each of these fields. |
+| `wrap FIELD, …` | A line that's too wide may break at the spaces in these fields' values. |
+| `protect FIELD, …` | These fields are never abbreviated or split, and never left off if they have a value. |
 | `require FIELD, …` | An address is rejected unless each of these fields is on its label. |
 | `require FIELD, … if FIELD` | The same, but only for an address in which the last field has a value. |
 | `abbreviate LONG to SHORT` | A fallback for every field that isn't protected. |
@@ -126,8 +138,8 @@ The reasons name each such field, and any missing fields that kept its group out
 ### Abbreviations
 A line that's too wide gets the abbreviations one at a time, in the order they're written, until it
 fits. Each replaces all of its matches in that line's fields, and a later one sees the result. Lines
-that fit, fixed text and protected fields are left alone. Lines don't wrap, so an address is rejected
-if a line is still too wide, even where the label has a line to spare.
+that fit, fixed text and protected fields are left alone. If a line is still too wide, it's broken
+where the template allows, or else the address is rejected.
 
 LONG matches whole words, whatever their case, and a match in capitals gets SHORT in capitals. A `*`
 at either end lets it be part of a word, so `abbreviate *straße to str.` makes `Hauptstr.`
@@ -138,6 +150,37 @@ apostrophe, so `Avenue` matches in `l'Avenue`.
 
 A full stop ends a word, so `abbreviate St. to St` makes `StJohn` of `St.John`. A soft hyphen inside
 a word blocks its match.
+
+### Breaking a long line
+`Rancho Santa Margarita, CA 92688-1234` is too wide for the US sample, so its `break before region`
+carries the end over to a spare line:
+
+    Bo Li
+    9 Main Street
+    Rancho Santa Margarita
+    CA 92688-1234
+
+- `break before` allows a break just before a field, or before its whole group, so `Apt 2B` moves down
+  together. Another field has to be printed ahead of it on that line of the template, so
+  `Attn: {contact}` stays in one piece. Any separator at the break is dropped. The field may be
+  protected.
+- `wrap` allows a break at any run of ordinary spaces in a value. Only that run is dropped, so a comma
+  in the data stays at the end of its line. A hyphen or a no-break space allows no break. It's a fault
+  to wrap a protected field.
+
+A template may have several of each, anywhere in it, and all apply. A line breaks nowhere else, nothing
+is added at a break, and every resulting line has to show something and counts toward `max-lines`.
+
+Each line of the template is fitted by itself:
+1. It's tried on one line, with the abbreviations. So these statements never change a label that
+   would be printed without them.
+2. Failing that, its full text is tried on two lines, and gets the abbreviations one at a time only
+   until it can be broken into two that fit. Then it starts again with three lines, and so on.
+3. Of the ways to break it, the one with the fewest breaks inside values is taken. A tie goes to the
+   one whose first break comes latest, then its second, and so on.
+
+Abbreviations are matched in the unbroken value, and `wrap` works on the result. If no breaking fits,
+the reason shows each stretch that's too wide and can't be broken.
 
 ### Width
 Width is counted in the columns of a fixed-width font. An accented letter takes one, whether it's

@@ -7,6 +7,8 @@ country US, USA, "United States"
   line {company}
   line {number} {street}[, Apt {unit}]
   line {city}, {region} {postcode}
+  wrap company
+  break before unit, region
   protect name, postcode
   abbreviate Boulevard to Blvd in street
   abbreviate Street to St in street
@@ -21,6 +23,7 @@ country DE, Germany, Deutschland
   line {street} {number}[/{unit}]
   line {postcode} {city}
   line GERMANY
+  wrap company
   protect name, postcode
   require number if unit
   abbreviate Straße to Str.
