@@ -43,7 +43,7 @@ fn plan_all(spans: [Span], template: Template) -> List<Plan?> {
   plans
 }
 
-// Tries the latest end first, so that it wins a tie.
+// The line from `start` to `reach` is known to fit. The latest end is tried first, to win a tie.
 fn best_plan(spans: [Span], plans: [Plan?], start: Int, reach: Int, template: Template) -> Plan? {
   var best: Plan? = none
   for end in reverse start + 1..reach + 1 {
@@ -56,7 +56,8 @@ fn best_plan(spans: [Span], plans: [Plan?], start: Int, reach: Int, template: Te
     }
 
     if best is some(other) and not plan.beats(other) { continue }
-    if makes_line(spans, start, end, template) { best = plan }
+    if shows_nothing(spans, start, end) { break }  // Nor would a shorter line.
+    if end == reach or fits(spans, start, end, template) { best = plan }
   }
 
   best
@@ -66,9 +67,8 @@ fn Plan.beats(self, other: Plan) -> Bool {
   (@lines, @breaks_in_values) < (other.lines, other.breaks_in_values)
 }
 
-fn makes_line(spans: [Span], start: Int, end: Int, template: Template) -> Bool {
-  breaks.between(spans, start, end).any(span => not characters.is_invisible(span.text))
-    and fits(spans, start, end, template)
+fn shows_nothing(spans: [Span], start: Int, end: Int) -> Bool {
+  breaks.between(spans, start, end).all(span => characters.is_invisible(span.text))
 }
 
 fn fits(spans: [Span], start: Int, end: Int, template: Template) -> Bool {

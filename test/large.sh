@@ -1,5 +1,5 @@
 #!/bin/sh
-# Runs the built program, $PROGRAM, on many addresses, and on one enormous value.
+# Runs the built program, $PROGRAM, on many addresses, and on enormous values.
 set -eu
 
 cat > templates <<'END'
@@ -43,3 +43,20 @@ code=0
 [ "$code" = 1 ]
 [ "$(grep -c '{street} has a value, so {zip} is required' err)" = 50000 ]
 grep -q '^50,000 labels printed, 50,000 addresses rejected' err
+
+# Every stage of the abbreviations changes this value, and so has to be broken afresh.
+echo 'wrap street' >> templates
+awk 'BEGIN {
+  printf "country,name,street,zip\nUS,Al,"
+  for (i = 1; i <= 2500; i++) printf "North Lakeshore Boulevard Street "
+  print ",1"
+}' > pasted
+code=0
+timeout 10 "$PROGRAM" print templates pasted > out 2> err || code=$?
+[ "$code" = 1 ]
+[ ! -s out ]
+grep -q '^pasted:2: rejected: the label has 2502 lines' err
+
+sed 's/max-lines 3/max-lines 3000/' templates > tall
+timeout 10 "$PROGRAM" print tall pasted > out
+[ "$(grep -cx 'N Lakeshore Blvd St' out)" = 2500 ]
