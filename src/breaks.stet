@@ -5,22 +5,71 @@ import ./template { Template }
 // Splits each wrapped value into its words, with a separator for each run of spaces. Every break
 // then falls between two spans.
 pub fn split(line: Line, template: Template) -> List<Span> {
-  line.spans.flat_map(span => split_span(span, template))
+  claim layout.joined(result) == line.joined()
+  claim if template.wrapped.is_empty() { result == line.spans }
+  claim if layout.is_tidy(line.spans) { layout.is_tidy(result) }
+  claim every name: Text {
+    layout.has_field(result, name) == layout.has_field(line.spans, name)
+  }
+
+  claim every span in result { is_from(span, line, template) }
+
+  var spans = List<Span>()
+  for at, span in line.spans {
+    invariant layout.joined(spans) == layout.joined(line.spans[..at])
+    invariant if template.wrapped.is_empty() { spans == line.spans[..at] }
+    invariant every name: Text {
+      layout.has_field(spans, name) == layout.has_field(line.spans[..at], name)
+    }
+
+    invariant every done in spans { is_from(done, line, template) }
+    invariant if at == 0 {
+      spans.size == 0
+    } else {
+      spans.size > 0
+        and spans[0].source == line.spans[0].source
+        and spans[spans.size - 1].source == line.spans[at - 1].source
+    }
+
+    invariant if layout.is_tidy(line.spans) {
+      every index in 1..spans.size {
+        spans[index].source is not :separator or spans[index - 1].source is not :separator
+      }
+    }
+
+    if is_wrapped(span, template) { spans.append(split_words(span)) } else { spans.push(span) }
+  }
+
+  spans
 }
 
-fn split_span(span: Span, template: Template) -> List<Span> {
-  if is_wrapped(span, template) { split_words(span) } else { [span] }
+// Only a wrapped value is ever split, and a protected one never is.
+pub spec fn is_from(span: Span, line: Line, template: Template) -> Bool {
+  line.spans.has(span)
+    or span.source is :separator
+    or (span.source is :field(name)
+      and template.wrapped.has(name)
+      and not template.protected.has(name))
 }
 
-pub fn is_wrapped(span: Span, template: Template) -> Bool {
+fn is_wrapped(span: Span, template: Template) -> Bool {
   span.source is :field(name) and template.wrapped.has(name) and not template.protected.has(name)
 }
 
 fn split_words(value: Span) -> List<Span> {
+  claim layout.joined(result) == value.text
+  claim result.size % 2 == 1 and result[0].opens == value.opens
+  claim every index, span in result { is_word_or_spaces(span, index, value) }
+
   text = value.text
   var at = text.find_or_end(' ')
   var spans: List<Span> = [Span { source: value.source, text: text[..at], opens: value.opens }]
   while at < text.size {
+    invariant 0 <= at <= text.size and (at == text.size or text[at] == ' ')
+    invariant layout.joined(spans) == text.bytes[..at]
+    invariant spans.size % 2 == 1 and spans[0].opens == value.opens
+    invariant every index, span in spans { is_word_or_spaces(span, index, value) }
+
     start = text.skip(at, " ")
     end = start + text[start..].find_or_end(' ')
     spans.push(Span { source: :separator, text: text[at..start] })
@@ -31,9 +80,23 @@ fn split_words(value: Span) -> List<Span> {
   spans
 }
 
+// Words, which have no space in them, alternate with runs that have nothing else.
+spec fn is_word_or_spaces(span: Span, index: Int, value: Span) -> Bool {
+  if index % 2 == 0 {
+    span.source == value.source and not span.text.has(' ') and (index == 0 or span.opens is :word)
+  } else {
+    span.source is :separator
+      and span.text.size > 0
+      and every byte in span.text.bytes { byte == ' ' }
+  }
+}
+
 // Returns true if a line may begin or end just before `spans[at]`: at either end, or at a break.
 pub fn is_edge(spans: [Span], at: Int, template: Template) -> Bool {
+  claim result == (at == 0 or at == spans.size or allows_break(spans, at, template))
+
   if not (0 < at < spans.size) { return at == 0 or at == spans.size }
+  if spans[at].source is :separator { return false }
 
   match spans[at].opens {
     :nothing => false
@@ -45,6 +108,23 @@ pub fn is_edge(spans: [Span], at: Int, template: Template) -> Bool {
   }
 }
 
+pub spec fn allows_break(spans: [Span], at: Int, template: Template) -> Bool {
+  opaque
+
+  claim if result { 0 < at < spans.size and spans[at].source is not :separator }
+
+  0 < at < spans.size and spans[at].source is not :separator and match spans[at].opens {
+    :nothing => false
+    :word => true
+    :group => (any earlier in 0..at { spans[earlier].source is :field(_) })
+      and any named in at..spans.size {
+        spans[named].source is :field(name)
+          and template.break_before.has(name)
+          and every other in at + 1..=named { spans[other].opens is not :group }
+      }
+  }
+}
+
 fn group_at(spans: [Span], at: Int) -> [Span] {
   others = spans[at + 1..].find_where(span => span.opens is :group) else return spans[at..]
   spans[at..at + 1 + others]
@@ -52,11 +132,23 @@ fn group_at(spans: [Span], at: Int) -> [Span] {
 
 // What's printed on a line from one edge to a later one. The separator at a break is dropped.
 pub fn between(spans: [Span], start: Int, end: Int) -> [Span] {
+  claim if start < end { result == printed(spans, start, end) }
+
   if spans[end - 1].source is :separator { spans[start..end - 1] } else { spans[start..end] }
+}
+
+pub spec fn printed(spans: [Span], start: Int, end: Int) -> [Span] {
+  if not (0 <= start < end <= spans.size) { return [] }
+  spans[start..end - Int(spans[end - 1].source is :separator)]
 }
 
 // Makes a line from each of `edges` to the next.
 pub fn cut(spans: [Span], edges: [Int]) -> List<Line> {
+  claim result.size == edges.size - 1
+  claim every at, line in result {
+    if edges[at] < edges[at + 1] { line.spans == printed(spans, edges[at], edges[at + 1]) }
+  }
+
   List.filled_by(edges.size - 1, at => Line { spans: between(spans, edges[at], edges[at + 1]) })
 }
 

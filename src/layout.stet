@@ -51,7 +51,7 @@ pub proof fn text_is_legible(line: Line) {
   text_of_spans(line.spans)
 }
 
-proof fn text_of_spans(spans: [Span]) {
+pub proof fn text_of_spans(spans: [Span]) {
   spec text = spans.flat_map(span => span.text.bytes)
   claim is_utf8(text)
   claim characters.shows(text) == any span in spans { characters.shows(span.text) }
@@ -191,7 +191,7 @@ pub spec fn prints_field(lines: [Line], name: Text) -> Bool {
   any line in lines { has_field(line.spans, name) }
 }
 
-spec fn without_separators(spans: [Span]) -> [Span] {
+pub spec fn without_separators(spans: [Span]) -> [Span] {
   spans.filter(span => span.source is not :separator)
 }
 

@@ -90,6 +90,17 @@ fn Section.template(self) -> Template {
   claim if succeeds { result.patterns == stated_patterns(@entries) }
   claim if succeeds { are_stated_fallbacks(result.fallbacks, @entries) }
   claim if succeeds { result.requirements == stated_requirements(@entries) }
+  claim if succeeds {
+    every name: Text {
+      result.break_before.has(name) == is_stated_break(name, @entries)
+    }
+  }
+
+  claim if succeeds {
+    every name: Text {
+      result.wrapped.has(name) == is_stated_wrapped(name, @entries)
+    }
+  }
 
   // Only `protect` protects a field.
   claim if succeeds {
@@ -178,6 +189,20 @@ spec fn requirements_in(stated: Statement) -> [Requirement] {
     field: unicode.name_key(name.text),
     condition: if condition is some(word) { unicode.name_key(word.text) } else { none },
   })
+}
+
+spec fn is_stated_break(field: Text, entries: [Entry]) -> Bool {
+  any entry in entries {
+    entry.statement is :break_before(names) and is_named(field, names)
+  }
+}
+
+spec fn is_stated_wrapped(field: Text, entries: [Entry]) -> Bool {
+  any entry in entries { entry.statement is :wrap(names) and is_named(field, names) }
+}
+
+spec fn is_named(field: Text, names: [Word]) -> Bool {
+  any name in names { unicode.name_key(name.text) == field }
 }
 
 spec fn is_stated_protected(field: Text, entries: [Entry]) -> Bool {
