@@ -14,7 +14,28 @@ pub fn fits(line: Line, template: Template) -> Bool {
 // Returns the lines that `line` is printed on. If nothing makes it fit, that's one line, which has
 // had every fallback.
 pub fn fit(line: Line, template: Template) -> List<Line> {
+  claim is_fitted_from(result, line, template)
+  claim keeps_fields(result, line, template)
+  claim if is_neat(line) {
+    every one in result { is_presentable(one, template) }
+  }
+
+  // A line that can be abbreviated to fit isn't broken.
+  claim if fits(shorten(line, template), template) or not template.allows_breaks() {
+    result == [shorten(line, template)]
+  }
+
+  // If there's any way to fit the line, this is one, and none takes fewer lines.
+  claim every count: Int {
+    if is_neat(line) and can_fit(line, template, count) { fit_within(result, template, count) }
+  } by {
+    if not template.allows_breaks() and not fits(shorten(line, template), template) {
+      needs_no_breaks(line, template, count)
+    }
+  }
+
   short = shorten(line, template)
+  prove if is_neat(line) { is_presentable(short, template) } by { layout.text_is_legible(short) }
   if not template.allows_breaks() or fits(short, template) { return [short] }
 
   break_up(line, template) else [short]
@@ -23,14 +44,30 @@ pub fn fit(line: Line, template: Template) -> List<Line> {
 // Finds the fewest lines that any stage of the abbreviations needs, and the first stage that needs
 // no more. A later stage can need more, since a short form may have fewer spaces to break at.
 fn break_up(line: Line, template: Template) -> List<Line>? {
+  claim if result is some(lines) { is_fitted_from(lines, line, template) }
+  claim if result is some(lines) { is_sound(lines, line, template) }
+  claim every stage in 0..=template.fallbacks.size {
+    is_no_worse(result, after_fallbacks(line, template, stage), template)
+  }
+
   var current = line, best = break_as_is(line, template)
-  for fallback in template.fallbacks {
+  for count, fallback in template.fallbacks {
+    invariant current == after_fallbacks(line, template, count)
+    invariant is_abbreviated_from(current, line, template)
+    invariant if line.is_legible() { current.is_legible() }
+    invariant if best is some(found) { is_fitted_from(found, line, template) }
+    invariant if best is some(found) { is_sound(found, line, template) }
+    invariant every stage in 0..=count {
+      is_no_worse(best, after_fallbacks(line, template, stage), template)
+    }
+
     next = abbreviate(current, fallback, template.protected)
     if next == current { continue }
 
     current = next
     lines = break_as_is(current, template) else continue
     if best is some(earlier) and earlier.size <= lines.size { continue }
+    proof abbreviating_keeps_sound(lines, current, line, template)
     best = lines
   }
 
@@ -38,8 +75,211 @@ fn break_up(line: Line, template: Template) -> List<Line>? {
 }
 
 fn break_as_is(line: Line, template: Template) -> List<Line>? {
+  claim if result is some(lines) {
+    is_broken_from(lines, line, template) and is_sound(lines, line, template)
+  }
+
+  claim is_no_worse(result, line, template)
+
   spans = breaks.split(line, template)
-  breaks.cut(spans, try planning.choose_edges(spans, template))
+  edges = try planning.choose_edges(spans, template)
+  lines = breaks.cut(spans, edges)
+  prove every count: Int {
+    if can_fit_as_is(line, template, count) { lines.size <= count }
+  } by {
+    unfold can_fit_as_is(line, template, count) 1
+  }
+
+  prove fit_within(lines, template, lines.size)
+  proof cutting_keeps_all(lines, spans, edges, lines.size, template)
+  prove lines[..lines.size] == lines and spans[..spans.size] == spans
+  prove every at, one in lines {
+    if is_neat(line) { is_presentable(one, template) }
+  } by {
+    layout.text_of_spans(line.spans)
+    layout.text_of_spans(spans)
+    part_is_presentable(one, spans, edges[at], edges[at + 1], template)
+  }
+
+  lines
+}
+
+// The lines are `full`, with nothing done to it but abbreviating and breaking.
+pub spec fn is_fitted_from(lines: [Line], full: Line, template: Template) -> Bool {
+  any short: Line {
+    is_abbreviated_from(short, full, template)
+      and (lines == [short] or is_broken_from(lines, short, template))
+  }
+}
+
+// The line is cut only at allowed breaks. Read in order, the lines have everything that it had, but
+// for the separator or the spaces at each break.
+spec fn is_broken_from(lines: [Line], line: Line, template: Template) -> Bool {
+  opaque
+  spans = breaks.split(line, template)
+  layout.without_separators(lines.flat_map(one => one.spans)) == layout.without_separators(spans)
+    and any edges: List<Int> { is_cut_at(lines, spans, edges, template) }
+}
+
+spec fn is_cut_at(lines: [Line], spans: [Span], edges: [Int], template: Template) -> Bool {
+  planning.is_layout(spans, edges, template)
+    and lines.size == edges.size - 1
+    and every at, line in lines {
+      line.spans == breaks.printed(spans, edges[at], edges[at + 1])
+    }
+}
+
+// The lines print the same fields as `full`, and each protected one just as it does.
+pub spec fn keeps_fields(lines: [Line], full: Line, template: Template) -> Bool {
+  (every name: Text {
+    layout.prints_field(lines, name) == layout.has_field(full.spans, name)
+  })
+    and every line in lines {
+      every span in line.spans {
+        if span.source is :field(name) and template.protected.has(name) { full.spans.has(span) }
+      }
+    }
+}
+
+// What's true of a line that has just been filled.
+pub spec fn is_neat(line: Line) -> Bool {
+  line.is_legible() and line.spans.size > 0 and layout.is_tidy(line.spans) and is_unsplit(line)
+}
+
+spec fn is_unsplit(line: Line) -> Bool {
+  every span in line.spans { span.opens is not :word }
+}
+
+// A line that's fit to print. One word of a wrapped value may be invisible, but the line may not.
+pub spec fn is_presentable(line: Line, template: Template) -> Bool {
+  line.spans.size > 0
+    and layout.is_tidy(line.spans)
+    and characters.is_legible(line.joined())
+    and every span in line.spans {
+      span.source is :separator
+        or characters.shows(span.text)
+        or (span.source is :field(name) and template.wrapped.has(name))
+    }
+}
+
+spec fn is_sound(lines: [Line], full: Line, template: Template) -> Bool {
+  opaque
+  keeps_fields(lines, full, template) and every line in lines {
+    fits(line, template) and (is_presentable(line, template) or not is_neat(full))
+  }
+}
+
+// At some stage of its abbreviations, the line fits on `count` lines or fewer.
+pub spec fn can_fit(line: Line, template: Template, count: Int) -> Bool {
+  any stage in 0..=template.fallbacks.size {
+    can_fit_as_is(after_fallbacks(line, template, stage), template, count)
+  }
+}
+
+spec fn can_fit_as_is(line: Line, template: Template, count: Int) -> Bool {
+  opaque
+
+  claim if result { count >= 1 }
+
+  spans = breaks.split(line, template)
+  any edges: List<Int> {
+    1 <= edges.size - 1 <= count
+      and planning.is_layout(spans, edges, template)
+      and planning.all_tails_fit(spans, edges, template)
+  }
+}
+
+pub spec fn fit_within(lines: [Line], template: Template, count: Int) -> Bool {
+  lines.size <= count and every line in lines { fits(line, template) }
+}
+
+spec fn is_no_worse(best: List<Line>?, line: Line, template: Template) -> Bool {
+  every count: Int {
+    if can_fit_as_is(line, template, count) { best is some(lines) and lines.size <= count }
+  }
+}
+
+proof fn abbreviating_keeps_sound(lines: [Line], short: Line, full: Line, template: Template) {
+  require is_sound(lines, short, template), is_abbreviated_from(short, full, template)
+  require short.is_legible() or not full.is_legible()
+
+  claim is_sound(lines, full, template)
+
+  prove if is_neat(full) { is_neat(short) }
+  prove keeps_fields(lines, full, template)
+}
+
+proof fn cutting_keeps_all(
+  lines: [Line],
+  spans: [Span],
+  edges: [Int],
+  count: Int,
+  template: Template,
+) {
+  require is_cut_at(lines, spans, edges, template), 0 <= count <= lines.size
+
+  claim 0 <= edges[count] <= spans.size
+  claim layout.without_separators(lines[..count].flat_map(one => one.spans))
+    == layout.without_separators(spans[..edges[count]])
+  claim every name: Text {
+    layout.prints_field(lines[..count], name) == layout.has_field(spans[..edges[count]], name)
+  }
+
+  if count > 0 {
+    cutting_keeps_all(lines, spans, edges, count - 1, template)
+    (start, end) = (edges[count - 1], edges[count])
+    prove planning.is_line(spans, start, end, template)
+    prove spans[..end] == spans[..start] + spans[start..end]
+    prove layout.without_separators(lines[count - 1].spans)
+      == layout.without_separators(spans[start..end])
+  }
+}
+
+proof fn part_is_presentable(part: Line, spans: [Span], start: Int, end: Int, template: Template) {
+  require planning.is_line(spans, start, end, template), layout.is_tidy(spans)
+  require part.spans == breaks.printed(spans, start, end)
+  require every span in spans { characters.is_printable(span.text) }
+
+  claim part.spans.size > 0 and layout.is_tidy(part.spans) and characters.is_legible(part.joined())
+
+  layout.text_of_spans(part.spans)
+}
+
+proof fn needs_no_breaks(line: Line, template: Template, count: Int) {
+  require is_neat(line), can_fit(line, template, count), not template.allows_breaks()
+  require all_stages_are_abbreviated(line, template)
+
+  claim any stage in 0..=template.fallbacks.size {
+    fits(after_fallbacks(line, template, stage), template)
+  }
+
+  prove every stage in 0..=template.fallbacks.size {
+    if can_fit_as_is(after_fallbacks(line, template, stage), template, count) {
+      fits(after_fallbacks(line, template, stage), template)
+    }
+  } by {
+    fits_unbroken(after_fallbacks(line, template, stage), template, count)
+  }
+}
+
+proof fn fits_unbroken(line: Line, template: Template, count: Int) {
+  require layout.is_tidy(line.spans),
+    can_fit_as_is(line, template, count),
+    not template.allows_breaks()
+
+  require is_unsplit(line)
+
+  claim fits(line, template)
+
+  prove line.spans[0..line.spans.size] == line.spans
+  prove every edges: List<Int> {
+    if edges.size > 1 and planning.is_layout(line.spans, edges, template) {
+      planning.is_line(line.spans, 0, line.spans.size, template)
+    }
+  } by {
+    prove planning.is_line(line.spans, edges[0], edges[1], template)
+    prove if edges.size > 2 { planning.is_line(line.spans, edges[1], edges[2], template) }
+  }
 }
 
 // Applies the template's fallbacks in order, and stops as soon as the line fits. If it never does,
@@ -53,11 +293,17 @@ pub fn shorten(line: Line, template: Template) -> Line {
       and every fewer in 0..count { not fits(after_fallbacks(line, template, fewer), template) }
   }
 
+  claim if not fits(result, template) { all_stages_are_abbreviated(line, template) }
+
   var current = line
   for count, fallback in template.fallbacks {
     // The line has had `count` fallbacks, and didn't fit before any of them.
     invariant current == after_fallbacks(line, template, count)
       and every fewer in 0..count { not fits(after_fallbacks(line, template, fewer), template) }
+
+    invariant every stage in 0..=count {
+      is_abbreviated_from(after_fallbacks(line, template, stage), line, template)
+    }
 
     if fits(current, template) { break }
     current = abbreviate(current, fallback, template.protected)
@@ -73,11 +319,17 @@ spec fn after_fallbacks(line: Line, template: Template, count: Int) -> Line {
   abbreviate(before, template.fallbacks[count - 1], template.protected)
 }
 
+spec fn all_stages_are_abbreviated(line: Line, template: Template) -> Bool {
+  every stage in 0..=template.fallbacks.size {
+    is_abbreviated_from(after_fallbacks(line, template, stage), line, template)
+  }
+}
+
 // The lines differ only in the text of fields that aren't protected.
 pub spec fn is_abbreviated_from(short: Line, long: Line, template: Template) -> Bool {
   short.spans.size == long.spans.size and every index, span in long.spans {
     if span.source is :field(name) and not template.protected.has(name) {
-      short.spans[index].source == span.source
+      short.spans[index].source == span.source and short.spans[index].opens == span.opens
     } else {
       short.spans[index] == span
     }
@@ -89,6 +341,7 @@ fn abbreviate(line: Line, fallback: Fallback, protected: [Text]) -> Line {
   claim if line.is_legible() { result.is_legible() }
   claim every index, span in line.spans {
     result.spans[index].source == span.source
+      and result.spans[index].opens == span.opens
       and if may_change(fallback, span, protected) {
         result.spans[index].text == fallback.abbreviation.apply(span.text)
       } else {

@@ -10,10 +10,8 @@ import ./template { Template }
 pub type Label { pub readonly lines: List<Line> }
   claim @lines.size > 0
 
-  // A separator stands between two things that can be seen.
-  claim every line in @lines {
-    line.is_legible() and line.spans.size > 0 and layout.is_tidy(line.spans)
-  }
+  // A separator stands between two things that aren't separators.
+  claim every line in @lines { line.spans.size > 0 and layout.is_tidy(line.spans) }
 
   // No line is blank, or has a control character.
   claim every line in @lines { characters.is_legible(line.joined()) }
@@ -34,6 +32,11 @@ pub fn make(template: Template, address: Address) -> Label {
 
   claim if succeeds {
     every line in result.lines { keeps_protected_fields(line, template, address) }
+  }
+
+  // What's on either side of a separator can be seen, unless it's one word of a wrapped value.
+  claim if succeeds {
+    every line in result.lines { fitting.is_presentable(line, template) }
   }
 
   // A protected value is somewhere on the label, whole.
@@ -61,7 +64,7 @@ pub fn make(template: Template, address: Address) -> Label {
   // The lines are the template's, in its order, with their fixed text and separators.
   claim if succeeds { follows_template(result.lines, template, address) }
 
-  // Abbreviation is the only change that's made, and only an address that overflows is called one.
+  // Fitting is the only change that's made, and only an address that overflows is called one.
   claim if succeeds {
     result.lines == fit_all(fill_all(template, address), template)
   }
@@ -69,6 +72,15 @@ pub fn make(template: Template, address: Address) -> Label {
   claim if fails Rejection { defect: some(:overflow(lines)), .. } {
     lines == fit_all(fill_all(template, address), template)
       and (lines.size > template.max_lines or any line in lines { not fits(line, template) })
+  }
+
+  // Nor would any other way of abbreviating and breaking its lines have made it fit.
+  claim if fails Rejection { defect: some(:overflow(_)), .. } {
+    every counts: List<Int> {
+      if can_all_fit(fill_all(template, address), template, counts) {
+        counts.sum() > template.max_lines
+      }
+    }
   }
 
   // The other rejections are true of the address too.
@@ -102,6 +114,7 @@ pub fn make(template: Template, address: Address) -> Label {
     fail Rejection { omissions, defect: :unprintable(name, c) }
   }
 
+  prove every line in full_lines { fitting.is_neat(line) }
   lines = fit_all(full_lines, template)
   if lines.size > template.max_lines or not lines.all(line => fits(line, template)) {
     fail Rejection { omissions, defect: :overflow(lines) }
@@ -118,11 +131,13 @@ pub fn make(template: Template, address: Address) -> Label {
       or not omission.is_needed(template, address, one.field, :required(one.condition))
   }
 
-  prove every line in lines { line.spans.size > 0 and layout.is_tidy(line.spans) }
-  prove every line in lines { characters.is_legible(line.joined()) } by {
-    layout.text_is_legible(line)
+  prove every line in full_lines {
+    every span in line.spans {
+      if span.source is :field(name) { prints_field(lines, name) }
+    }
   }
 
+  prove lines.size > 0
   Label { lines }
 }
 
@@ -149,6 +164,47 @@ pub proof fn requiring_only_rejects(template: Template, address: Address) {
     }
 
     prove not (make(lenient, address) fails Rejection { defect: some(:unprintable(_, _)), .. })
+  }
+}
+
+// A label that a template makes without `wrap` and `break before` is the one that it makes with
+// them.
+pub proof fn breaking_only_rescues(template: Template, address: Address) {
+  spec plain = Template { ..template, break_before: [], wrapped: [] }
+  claim if make(plain, address) succeeds { not (make(template, address) fails _) }
+  claim if make(plain, address) returns made and make(template, address) returns same {
+    same == made
+  }
+
+  spec full = fill_all(template, address)
+  prove full == fill_all(plain, address)
+  if make(plain, address) returns made {
+    prove every line in full {
+      fitting.shorten(line, template) == fitting.shorten(line, plain)
+    }
+
+    prove every line in full { made.lines.has(fitting.shorten(line, plain)) }
+    prove every line in full { fitting.fit(line, template) == fitting.fit(line, plain) }
+    prove full.flat_map(line => fitting.fit(line, template)) == made.lines by {
+      flat_map_same(
+        full,
+        line => fitting.fit(line, template),
+        full,
+        line => fitting.fit(line, plain),
+      )
+    }
+
+    prove if make(template, address) returns same { same.lines == made.lines }
+    prove every name: Text, need: Need {
+      if omission.is_needed(template, address, name, need) { wants_field(template, address, name) }
+    }
+
+    if make(template, address) fails Rejection { omissions, defect: none } {
+      spec first = omissions[0]
+      prove omission.is_needed(template, address, first.field, first.need)
+    }
+
+    prove not (make(template, address) fails Rejection { defect: some(:unprintable(_, _)), .. })
   }
 }
 
@@ -192,8 +248,57 @@ fn fill_all(template: Template, address: Address) -> List<Line> {
 fn fit_all(lines: [Line], template: Template) -> List<Line> {
   claim every name: Text { prints_field(result, name) == prints_field(lines, name) }
   claim result == lines.flat_map(line => fitting.fit(line, template))
+  claim if every line in lines { fitting.is_neat(line) } {
+    every one in result { fitting.is_presentable(one, template) }
+  }
+
+  claim every one in result {
+    every span in one.spans {
+      if span.source is :field(name) and template.protected.has(name) {
+        any line in lines { line.spans.has(span) }
+      }
+    }
+  }
+
+  claim every line in lines {
+    fitting.is_fitted_from(fitting.fit(line, template), line, template)
+  }
+
+  claim every counts: List<Int> {
+    if (every line in lines { fitting.is_neat(line) }) and can_all_fit(lines, template, counts) {
+      fitting.fit_within(result, template, counts.sum())
+    }
+  } by {
+    fewest_lines_add_up(lines, template, counts)
+  }
 
   lines.flat_map(line => fitting.fit(line, template))
+}
+
+// Each line could be fitted on its number of lines in `counts`.
+spec fn can_all_fit(lines: [Line], template: Template, counts: [Int]) -> Bool {
+  counts.size == lines.size
+    and every index, line in lines { fitting.can_fit(line, template, counts[index]) }
+}
+
+proof fn fewest_lines_add_up(lines: [Line], template: Template, counts: [Int]) {
+  require every line in lines {
+    fitting.is_neat(line) and fitting.fit(line, template) returns _
+  }
+
+  require can_all_fit(lines, template, counts), every count in counts { count <= Int.max_value() }
+
+  claim fitting.fit_within(
+    lines.flat_map(line => fitting.fit(line, template)),
+    template,
+    counts.sum(),
+  )
+
+  if lines.size > 0 {
+    last = lines.size - 1
+    fewest_lines_add_up(lines[..last], template, counts[..last])
+    prove fitting.fit_within(fitting.fit(lines[last], template), template, counts[last])
+  }
 }
 
 spec fn printed_patterns(template: Template, address: Address) -> [Pattern] {
@@ -202,12 +307,13 @@ spec fn printed_patterns(template: Template, address: Address) -> [Pattern] {
 
 spec fn follows_template(lines: [Line], template: Template, address: Address) -> Bool {
   patterns = printed_patterns(template, address)
-  lines.size == patterns.size and every index, pattern in patterns {
-    any full: Line {
-      layout.is_tidied_from(full.spans, layout.written(pattern, address))
-        and fitting.is_abbreviated_from(lines[index], full, template)
+  full = fill_all(template, address)
+  lines == full.flat_map(line => fitting.fit(line, template))
+    and full.size == patterns.size
+    and every index, pattern in patterns {
+      layout.is_tidied_from(full[index].spans, layout.written(pattern, address))
+        and fitting.is_fitted_from(fitting.fit(full[index], template), full[index], template)
     }
-  }
 }
 
 spec fn prints_value(lines: [Line], name: Text, value: Text) -> Bool {

@@ -108,10 +108,12 @@ pub spec fn is_as_given(span: Span, address: Address) -> Bool {
   if span.source is :field(name) { address.values.get(name) == span.text } else { true }
 }
 
-// All but a separator can be seen, and only a field can have a control character.
+// All but a separator can be seen, only a field can have a control character, and no value is
+// split.
 pub spec fn is_sound(span: Span) -> Bool {
   (span.source is :separator or characters.shows(span.text))
     and (span.source is :field(_) or characters.is_printable(span.text))
+    and span.opens is not :word
 }
 
 // Every separator stands between two things that aren't separators.
