@@ -128,3 +128,25 @@ test "no character's width depends on how it's stored" {
     expect (code, width(unicode.nfc(text))) == (code, width(text))
   }
 }
+
+// The search for breaks relies on this. The pieces are those that join with their neighbors.
+test "what follows a separator is never wider than the whole text" {
+  pieces: List<Str> = [
+    "",
+    "a",
+    "\u{308}",
+    "\u{600}",
+    "\u{200d}",
+    "\u{fe0f}",
+    "\u{20e3}",
+    "\u{2640}",
+    "\u{1f3c3}",
+    "\u{1f3fd}",
+    "\u{1f1e9}",
+  ]
+  pairs: List<Text> = pieces.flat_map(first => pieces.map(second => first + second))
+  separator = each(" ", "-", "、")
+  for tail in pairs.flat_map(first => pairs.map(second => first + second)) {
+    expect pieces.all(head => width(head + separator + tail) >= width(tail))
+  }
+}

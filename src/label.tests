@@ -224,3 +224,9 @@ test "a line that could only fit by leaving a blank one is shown whole" {
     "         ^^^^^^^^",
   ]
 }
+
+test "a line may fit though a part of it doesn't, if two fields share an emoji" {
+  statements: List<Str> = ["max-width 3\nmax-lines 2\nwrap b\nbreak before b", `line {a}{b}`]
+  (runner, rest) = ("\u{1f3c3}", "\u{1f3fd}\u{200d}\u{2640}\u{fe0f}")
+  expect outcome(statements, runner, "{rest} abc") == "{runner}{rest}\nabc"
+}

@@ -68,14 +68,16 @@ pub spec fn shows(spans: [Span], start: Int, end: Int) -> Bool {
   any span in breaks.printed(spans, start, end) { characters.shows(span.text) }
 }
 
-// Each line would still fit if it began later. That's so of any layout, since dropping the start of
-// a text doesn't widen it, but the proofs know nothing about how width is measured.
+// What follows a separator in any of the lines would fit by itself. That's so of every layout, but
+// it's only tested, since the proofs know nothing about how width is measured.
 pub spec fn all_tails_fit(spans: [Span], edges: [Int], template: Template) -> Bool {
   every at in 0..edges.size - 1 { tails_fit(spans, edges[at], edges[at + 1], template) }
 }
 
 spec fn tails_fit(spans: [Span], start: Int, end: Int, template: Template) -> Bool {
-  every later in start..end { fits(spans, later, end, template) }
+  every later in max(start, 1)..min(end, spans.size) {
+    if spans[later - 1].source is :separator { fits(spans, later, end, template) }
+  }
 }
 
 // The plan from `start` can be followed, and no other first line leads to fewer lines.
@@ -161,16 +163,20 @@ fn plan_all(spans: [Span], template: Template) -> List<Plan?> {
 
     if not breaks.is_edge(spans, start, template) { continue }
 
-    while reach > start and (plans[reach] is none or not fits(spans, start, reach, template)) {
-      invariant start <= reach <= spans.size
-      invariant every end in reach + 1..plans.size {
-        plans[end] is none or not tails_fit(spans, start, end, template)
+    var latest = reach
+    while latest > start and (plans[latest] is none or not fits(spans, start, latest, template)) {
+      invariant start <= latest <= spans.size
+      invariant every end in latest + 1..reach + 1 {
+        plans[end] is none or not fits(spans, start, end, template)
       }
 
-      reach -= 1
+      latest -= 1
     }
 
-    plans[start] = best_plan(spans, plans, start, reach, template)
+    plans[start] = best_plan(spans, plans, start, latest, template)
+
+    // Fields that touch could each hold part of an emoji, and a part can be wider than the whole.
+    if start > 0 and spans[start - 1].source is :separator { reach = latest }
   }
 
   plans
