@@ -199,7 +199,8 @@ at the text that's written to standard output. They're about runs that finish.
 - Each value is the trimmed cell from its own column, and no address is printed if its template has a
   field with no column.
 - A template keeps its limits, protected fields and requirements, and its lines and abbreviations in
-  their order. Only `protect` protects a field.
+  their order. Only `protect` protects a field. It may break at just the fields that `wrap` and
+  `break before` name.
 
 **A label**
 - It's within the template's width and number of lines, and has no control character, line break or
@@ -208,19 +209,30 @@ at the text that's written to standard output. They're about runs that finish.
 - It has each field that its template requires of that address, and each value that the address has
   for a protected field. (Each address is checked for these too.)
 - It's the label that the template would make without its requirements.
-- Once a row has its template, it's rejected only if it still overflows after abbreviation, has an
+- If the template would make a label without `wrap` and `break before`, it makes that one with them.
+- Once a row has its template, it's rejected only if it overflows however it's fitted, has an
   unprintable character in a field that would be printed, has no field to print, or would lack a
   required field or a protected value. The rejection holds every field that it would lack, and why
   that's needed, whatever else is wrong.
-- Its lines are the template's, in order, less those that have fields and print none. Each has the
-  fields and fixed text of its complete groups, in order, and nothing from the others.
+- Before any breaking, its lines are the template's, in order, less those that have fields and print
+  none. Each has the fields and fixed text of its complete groups, in order, and nothing from the
+  others.
 - Two things on a line have a separator between them exactly if the pattern has one there, outside
   the groups that were left out, and it's one of those. Tidying changes nothing else.
-- Every line shows something, and every separator stands between two things that show.
+- Every line shows something, and every separator stands between two things that show, unless one is
+  an invisible word of a wrapped value.
 - Wherever a protected field is printed, it holds exactly the address's value.
-- Each line gets the template's abbreviations in order, and none once it fits. Each is applied to
-  the fields that it's for. It puts the short form, as written or in capitals, in place of each
-  match, and keeps the rest of the value byte for byte.
+- Each line gets the template's abbreviations in order, and none once it fits on the number of lines
+  that it's printed on. Each is applied to the fields that it's for. It puts the short form, as written
+  or in capitals, in place of each match, and keeps the rest of the value byte for byte.
+
+**A broken line**
+- It breaks only where its template allows. It loses nothing but the separator or the spaces at each
+  break, keeps everything in order, and never splits a protected value.
+- It takes the fewest lines that any allowed breaks need, at any stage of its abbreviations. So an
+  address is rejected for overflow only if none would make it fit. This, and that it gets no needless
+  abbreviation, take for granted that what follows a separator is never wider than its whole line,
+  which is only tested.
 
 **Only tested**
 - Parsing the statements and patterns, dividing them among the countries, and a template's faults.
@@ -231,7 +243,10 @@ at the text that's written to standard output. They're about runs that finish.
   and when a match gets capitals. The claims share these with the code too.
 - Which separator stays where several meet, and that a missing group never runs together two things
   that the pattern keeps apart.
-- The words and line numbers of the messages, and which missing fields they blame for a group.
+- Which way a line is broken, of those with the fewest lines, and finding where a group begins, which
+  the claims share with the code.
+- The words and line numbers of the messages, which stretches they show, and which missing fields they
+  blame for a group.
 
 Labels, reasons and whole files are compared with a separate, plain model on thousands of cases, and
-the built program is run on 100,000 addresses.
+the built program is run on 100,000 addresses and on a wrapped value of 10,000 words.

@@ -5,6 +5,7 @@ import ./template { Template }
 // Splits each wrapped value into its words, with a separator for each run of spaces. Every break
 // then falls between two spans.
 pub fn split(line: Line, template: Template) -> List<Span> {
+  claim result == with_words_split(line.spans, template)
   claim layout.joined(result) == line.joined()
   claim if template.wrapped.is_empty() { result == line.spans }
   claim if layout.is_tidy(line.spans) { layout.is_tidy(result) }
@@ -16,6 +17,7 @@ pub fn split(line: Line, template: Template) -> List<Span> {
 
   var spans = List<Span>()
   for at, span in line.spans {
+    invariant spans == with_words_split(line.spans[..at], template)
     invariant layout.joined(spans) == layout.joined(line.spans[..at])
     invariant if template.wrapped.is_empty() { spans == line.spans[..at] }
     invariant every name: Text {
@@ -41,6 +43,10 @@ pub fn split(line: Line, template: Template) -> List<Span> {
   }
 
   spans
+}
+
+spec fn with_words_split(spans: [Span], template: Template) -> [Span] {
+  spans.flat_map(span => if is_wrapped(span, template) { split_words(span) } else { [span] })
 }
 
 // Only a wrapped value is ever split, and a protected one never is.

@@ -25,6 +25,8 @@ pub fn fit(line: Line, template: Template) -> List<Line> {
     result == [shorten(line, template)]
   }
 
+  claim result == [shorten(line, template)] or is_broken_soonest(result, line, template)
+
   // If there's any way to fit the line, this is one, and none takes fewer lines.
   claim every count: Int {
     if is_neat(line) and can_fit(line, template, count) { fit_within(result, template, count) }
@@ -46,6 +48,7 @@ pub fn fit(line: Line, template: Template) -> List<Line> {
 fn break_up(line: Line, template: Template) -> List<Line>? {
   claim if result is some(lines) { is_fitted_from(lines, line, template) }
   claim if result is some(lines) { is_sound(lines, line, template) }
+  claim if result is some(lines) { is_broken_soonest(lines, line, template) }
   claim every stage in 0..=template.fallbacks.size {
     is_no_worse(result, after_fallbacks(line, template, stage), template)
   }
@@ -57,6 +60,7 @@ fn break_up(line: Line, template: Template) -> List<Line>? {
     invariant if line.is_legible() { current.is_legible() }
     invariant if best is some(found) { is_fitted_from(found, line, template) }
     invariant if best is some(found) { is_sound(found, line, template) }
+    invariant if best is some(found) { is_broken_soonest(found, line, template) }
     invariant every stage in 0..=count {
       is_no_worse(best, after_fallbacks(line, template, stage), template)
     }
@@ -109,6 +113,16 @@ pub spec fn is_fitted_from(lines: [Line], full: Line, template: Template) -> Boo
   any short: Line {
     is_abbreviated_from(short, full, template)
       and (lines == [short] or is_broken_from(lines, short, template))
+  }
+}
+
+// The line had the fallbacks in order, and only while it couldn't be broken into this many lines.
+spec fn is_broken_soonest(lines: [Line], full: Line, template: Template) -> Bool {
+  any stage in 0..=template.fallbacks.size {
+    is_broken_from(lines, after_fallbacks(full, template, stage), template)
+      and every fewer in 0..stage {
+        not can_fit_as_is(after_fallbacks(full, template, fewer), template, lines.size)
+      }
   }
 }
 
