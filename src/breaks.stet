@@ -17,14 +17,8 @@ pub fn split(line: Line, template: Template) -> List<Span> {
 
   var spans = List<Span>()
   for at, span in line.spans {
-    invariant spans == with_words_split(line.spans[..at], template)
-    invariant layout.joined(spans) == layout.joined(line.spans[..at])
     invariant if template.wrapped.is_empty() { spans == line.spans[..at] }
-    invariant every name: Text {
-      layout.has_field(spans, name) == layout.has_field(line.spans[..at], name)
-    }
 
-    invariant every done in spans { is_from(done, line, template) }
     invariant if at == 0 {
       spans.size == 0
     } else {

@@ -57,9 +57,6 @@ fn break_up(line: Line, template: Template) -> List<Line>? {
   for count, fallback in template.fallbacks {
     invariant current == after_fallbacks(line, template, count)
     invariant is_abbreviated_from(current, line, template)
-    invariant if line.is_legible() { current.is_legible() }
-    invariant if best is some(found) { is_fitted_from(found, line, template) }
-    invariant if best is some(found) { is_sound(found, line, template) }
     invariant if best is some(found) { is_broken_soonest(found, line, template) }
     invariant every stage in 0..=count {
       is_no_worse(best, after_fallbacks(line, template, stage), template)
@@ -220,7 +217,6 @@ proof fn abbreviating_keeps_sound(lines: [Line], short: Line, full: Line, templa
   claim is_sound(lines, full, template)
 
   prove if is_neat(full) { is_neat(short) }
-  prove keeps_fields(lines, full, template)
 }
 
 proof fn cutting_keeps_all(

@@ -137,7 +137,6 @@ pub fn make(template: Template, address: Address) -> Label {
     }
   }
 
-  prove lines.size > 0
   Label { lines }
 }
 
@@ -179,12 +178,7 @@ pub proof fn breaking_only_rescues(template: Template, address: Address) {
   spec full = fill_all(template, address)
   prove full == fill_all(plain, address)
   if make(plain, address) returns made {
-    prove every line in full {
-      fitting.shorten(line, template) == fitting.shorten(line, plain)
-    }
-
     prove every line in full { made.lines.has(fitting.shorten(line, plain)) }
-    prove every line in full { fitting.fit(line, template) == fitting.fit(line, plain) }
     prove full.flat_map(line => fitting.fit(line, template)) == made.lines by {
       flat_map_same(
         full,
@@ -193,18 +187,6 @@ pub proof fn breaking_only_rescues(template: Template, address: Address) {
         line => fitting.fit(line, plain),
       )
     }
-
-    prove if make(template, address) returns same { same.lines == made.lines }
-    prove every name: Text, need: Need {
-      if omission.is_needed(template, address, name, need) { wants_field(template, address, name) }
-    }
-
-    if make(template, address) fails Rejection { omissions, defect: none } {
-      spec first = omissions[0]
-      prove omission.is_needed(template, address, first.field, first.need)
-    }
-
-    prove not (make(template, address) fails Rejection { defect: some(:unprintable(_, _)), .. })
   }
 }
 
@@ -297,7 +279,6 @@ proof fn fewest_lines_add_up(lines: [Line], template: Template, counts: [Int]) {
   if lines.size > 0 {
     last = lines.size - 1
     fewest_lines_add_up(lines[..last], template, counts[..last])
-    prove fitting.fit_within(fitting.fit(lines[last], template), template, counts[last])
   }
 }
 

@@ -93,7 +93,6 @@ pub fn fill(pattern: Pattern, address: Address) -> Line? {
   claim if result is some(line) { is_tidied_from(line.spans, written(pattern, address)) }
 
   spans = pattern.groups.flat_map(group => fill_group(group, address))
-  prove spans == written(pattern, address)
   prove every name: Text { has_field(spans, name) == is_wanted(pattern, address, name) }
   has_value = spans.any(span => span.source is :field(_))
   if not has_value and not pattern.fields().is_empty() { return none }

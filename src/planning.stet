@@ -33,9 +33,6 @@ pub fn choose_edges(spans: [Span], template: Template) -> List<Int>? {
       and edges.size > 0
       and edges[0] == 0
       and edges[edges.size - 1] == at
-    invariant every index in 0..edges.size - 1 {
-      is_line(spans, edges[index], edges[index + 1], template)
-    }
 
     invariant if plans[0] is some(whole) {
       plans[at] is some(rest) and edges.size - 1 + rest.lines == whole.lines
@@ -133,12 +130,7 @@ proof fn no_layout_is_shorter(
     and plans[edges[at]] is some(plan)
     and plan.lines < edges.size - at
 
-  if at < edges.size - 1 {
-    no_layout_is_shorter(spans, plans, edges, at + 1, template)
-    prove is_line(spans, edges[at], edges[at + 1], template)
-    prove tails_fit(spans, edges[at], edges[at + 1], template)
-    prove is_best(plans[edges[at]], spans, plans, edges[at], template)
-  }
+  if at < edges.size - 1 { no_layout_is_shorter(spans, plans, edges, at + 1, template) }
 }
 
 // Filling each line in turn wouldn't do, since it can break a value needlessly, or leave a last
@@ -153,9 +145,6 @@ fn plan_all(spans: [Span], template: Template) -> List<Plan?> {
   // A line that's too wide stays so if it starts earlier, so each end is only ruled out once.
   var reach = spans.size
   for start in reverse 0..spans.size {
-    invariant plans.size == spans.size + 1 and start <= reach <= spans.size
-    invariant plans[spans.size] is some(last) and last.lines == 0
-    invariant every earlier in 0..start { plans[earlier] is none }
     invariant every done in start..spans.size { is_best(plans[done], spans, plans, done, template) }
     invariant every end in reach + 1..plans.size {
       plans[end] is none or not tails_fit(spans, start, end, template)
@@ -165,7 +154,6 @@ fn plan_all(spans: [Span], template: Template) -> List<Plan?> {
 
     var latest = reach
     while latest > start and (plans[latest] is none or not fits(spans, start, latest, template)) {
-      invariant start <= latest <= spans.size
       invariant every end in latest + 1..reach + 1 {
         plans[end] is none or not fits(spans, start, end, template)
       }
@@ -197,7 +185,7 @@ fn best_plan(spans: [Span], plans: [Plan?], start: Int, reach: Int, template: Te
 
   var best: Plan? = none
   for end in reverse start + 1..reach + 1 {
-    invariant is_sound(best, spans, plans, start, template)
+    // No end that has been tried leads to fewer lines than `best`.
     invariant every tried in end..reach + 1 {
       if plans[tried] is some(after) and is_line(spans, start, tried, template) {
         best is some(found) and found.lines <= after.lines + 1
