@@ -73,6 +73,7 @@ data Case {
   required: List<(Field, Field?)> = [],  // Each field, and the one after its `if`.
   break_before: List<Field> = [],
   wrapped: List<Field> = [],
+  also_printed: List<Field> = [],  // Some line has these, though no statement need name them.
   max_width: Width,
   max_lines: Count,
   values: [Value; 3],
@@ -133,6 +134,7 @@ fn Case.all_lines(self) -> List<ModelLine> {
     + ([@protected] + @rules.map(((_, only)) => only)).filter_map(field => field)
     + @break_before
     + @wrapped
+    + @also_printed
     + @required.map(((field, _)) => field)
     + @required.filter_map(((_, condition)) => condition)
   absent = Field.all.filter(field => {
@@ -297,7 +299,12 @@ fn Case.add_value(self, edit parts: List<Printed>, field: Field, stage: Int) {
 }
 
 fn Case.unbroken(self) -> Case {
-  Case { ..self, lines: @all_lines(), break_before: [], wrapped: [] }
+  Case {
+    ..self,
+    also_printed: @also_printed + @break_before + @wrapped,
+    break_before: [],
+    wrapped: [],
+  }
 }
 
 fn Case.whole(self, line: ModelLine, stage: Int) -> Printed {
