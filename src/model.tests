@@ -453,6 +453,18 @@ test "generated cases match the model" (case: Case) {
   expect_match(Case { ..case.unbroken(), required: [] })
 }
 
+test "a case with the most lines, and one more for its fields, matches the model" {
+  expect_match(Case {
+    lines: List.filled(4, ModelLine { first: :word, rest: [] }),
+    rules: [],
+    protected: none,
+    max_width: 4,
+    max_lines: 1,
+    values: [[], [], []],
+    padding: :bare,
+  })
+}
+
 fn pick<T: Copy>(edit rng: random.Rng, choices: [T]) -> T { choices[rng.below(choices.size)] }
 
 fn random_slot(edit rng: random.Rng) -> Slot {
