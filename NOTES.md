@@ -1,13 +1,10 @@
 # Notes
 
 ## Open questions
-- Should a break be refused if it leaves only an invisible word beside a separator? With
-  `{company}, {team}` and a company that ends in a space and a zero-width space, the next line can
-  look like `, Billing`. It's allowed for now, since any run of spaces may break and that line shows
-  something.
-- Should a heading in the middle of a line stay with its field? With `{company}, Attn: {contact}` and
-  `break before contact`, a field is printed ahead of the break, so for now the line may end in
-  `Attn`. Writing `[Attn: {contact}]` moves them down together.
+- Should a `caps-line` put a protected value in capitals? The ticket asks for all values in capitals,
+  but doesn't mention `protect`, and rule 3 says that a protected value is printed exactly as it was
+  given. So for now it keeps its case: with `protect postcode`, `caps-line {city} {postcode}` gives
+  `LONDON sw1a 1aa`. Leaving the field unprotected gets it capitals.
 
 ## Rules that must always hold
 1. No label is wider or longer than its template allows.
@@ -31,6 +28,8 @@
 16. An address is rejected for overflow only if no allowed breaks, at any stage of its abbreviations,
     would make it fit.
 17. `wrap` and `break before` never change a label that would be printed without them.
+18. Capitals change the case of letters and nothing else, and only on a `caps-line`.
+19. On a line with fields, each of the template's separators stands between two things that show.
 
 ## Other rules that a user would notice
 - Space around a cell is dropped, and space inside it is kept. A cell with nothing visible in it is a
@@ -46,8 +45,10 @@
   These come before any other reason, such as what overflowed.
 - In a reason, lines are numbered and counted as broken. A line that no breaking can fit counts as
   one, and its stretches are shown as they are after every abbreviation.
-- If no stretch is too wide, but each way to fit a line would leave an invisible word on a line by
-  itself, the reason shows the whole line.
+- If no stretch is too wide, but each way to fit a line would leave an invisible word from the middle
+  of a value on a line by itself, the reason shows the whole line.
+- The widths that a reason gives for a `caps-line` are those of its capitals.
+- Whatever Unicode gives a capital counts as a letter, so ⅳ becomes Ⅳ, ⓐ becomes Ⓐ and ﬁ becomes FI.
 - A field that's named `if` needs quotes if it comes first after `require`.
 - A word ends at anything that isn't a letter or a digit, such as a hyphen, except at an apostrophe
   with a letter straight after it. A soft hyphen or a word joiner doesn't end one, and is passed over
