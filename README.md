@@ -162,11 +162,13 @@ carries the end over to a spare line:
 
 - `break before` allows a break just before a field, or before its whole group, so `Apt 2B` moves down
   together. Another field has to be printed ahead of it on that line of the template, so
-  `Attn: {contact}` stays in one piece. Any separator at the break is dropped. The field may be
-  protected.
-- `wrap` allows a break at any run of ordinary spaces in a value. Only that run is dropped, so a comma
-  in the data stays at the end of its line. A hyphen or a no-break space allows no break. It's a fault
-  to wrap a protected field.
+  `Attn: {contact}` stays in one piece. But `{company}, Attn: {contact}` can leave `Attn` at the end of
+  a line, so write `{company}, [Attn: {contact}]` to move a heading down with its field. Any separator
+  at the break is dropped. The field may be protected.
+- `wrap` allows a break at any run of ordinary spaces that has something visible somewhere before it
+  and somewhere after it, within that value. Only that run is dropped, so a comma in the data stays at
+  the end of its line. A hyphen or a no-break space allows no break. It's a fault to wrap a protected
+  field.
 
 A template may have several of each, anywhere in it, and all apply. A line breaks nowhere else, nothing
 is added at a break, and every resulting line has to show something and counts toward `max-lines`.

@@ -1,9 +1,10 @@
 // Where a template lets a line break.
+import ./characters
 import ./layout { Line, Span }
 import ./template { Template }
 
-// Splits each wrapped value into its words, with a separator for each run of spaces. Every break
-// then falls between two spans.
+// Splits each wrapped value into its words, with a separator for each run of spaces that may break.
+// Every break then falls between two spans.
 pub fn split(line: Line, template: Template) -> List<Span> {
   claim result == with_words_split(line.spans, template)
   claim layout.joined(result) == line.joined()
@@ -33,14 +34,14 @@ pub fn split(line: Line, template: Template) -> List<Span> {
       }
     }
 
-    if is_wrapped(span, template) { spans.append(split_words(span)) } else { spans.push(span) }
+    if is_wrapped(span, template) { spans.append(split_value(span)) } else { spans.push(span) }
   }
 
   spans
 }
 
 spec fn with_words_split(spans: [Span], template: Template) -> [Span] {
-  spans.flat_map(span => if is_wrapped(span, template) { split_words(span) } else { [span] })
+  spans.flat_map(span => if is_wrapped(span, template) { split_value(span) } else { [span] })
 }
 
 // Only a wrapped value is ever split, and a protected one never is.
@@ -54,6 +55,24 @@ pub spec fn is_from(span: Span, line: Line, template: Template) -> Bool {
 
 fn is_wrapped(span: Span, template: Template) -> Bool {
   span.source is :field(name) and template.wrapped.has(name) and not template.protected.has(name)
+}
+
+// Invisible words at either end stay with the nearest word that shows. A break there could leave
+// the template's separator with nothing to be seen on one side, as in ", Billing".
+fn split_value(value: Span) -> List<Span> {
+  words = split_words(value)
+  first = words.find_where(is_visible_word) else return [value]
+  last = words.find_last_where(is_visible_word) else panic("a word was just found")
+  if first == 0 and last == words.size - 1 { return words }
+  if first == last { return [value] }
+
+  head = Span { ..words[0], text: layout.text_of(words[..first + 1]) }
+  tail = Span { ..words[last], text: layout.text_of(words[last..]) }
+  [head] + words[first + 1..last] + [tail]
+}
+
+fn is_visible_word(span: Span) -> Bool {
+  span.source is not :separator and not characters.is_invisible(span.text)
 }
 
 fn split_words(value: Span) -> List<Span> {

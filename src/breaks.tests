@@ -29,12 +29,25 @@ test "a break needs another field printed ahead of it" {
   expect parts(source, "break before a, b", "Bo Li", "Sales") == ["Attn: Bo Li", "Sales"]
   expect parts(source, "break before a, b", "", "Sales") == ["Attn: Sales"]
   expect parts(`{a}, Attn: {b}`, "break before b", "Acme", "Bo") == ["Acme, Attn", "Bo"]
+  expect parts(`{a}, [Attn: {b}]`, "break before b", "Acme", "Bo") == ["Acme", "Attn: Bo"]
 }
 
 test "a wrapped value breaks at each run of ordinary spaces, and nowhere else" {
   expect parts(`{a}`, "wrap a", "Smith,   Jones & Co.") == ["Smith,", "Jones", "&", "Co."]
   expect parts(`{a}`, "wrap a", "A-B\u{a0}C\u{3000}D E") == ["A-B\u{a0}C\u{3000}D", "E"]
   expect parts(`Care of {a} {b}`, "wrap a", "Bo Li", "of Acme") == ["Care of Bo", "Li of Acme"]
+}
+
+test "a run of spaces breaks only if something in its value shows on each side" {
+  blank = each("\u{200b}", "\u{2800}", "\u{200b}  \u{a0} \u{2060}")
+  expect parts(`{a}, {b}`, "wrap a", "Acme Co {blank}", "Sales") == ["Acme", "Co {blank}, Sales"]
+  expect parts(`{a}, {b}`, "wrap b", "Acme", "{blank} Big Co") == ["Acme, {blank} Big", "Co"]
+  expect parts(`{a}{b}{c}`, "wrap b", "A", "{blank} B {blank}", "C") == ["A{blank} B {blank}C"]
+  expect parts(`{a} {b}`, "wrap b\nbreak before b", "A", "{blank} B C") == ["A", "{blank} B", "C"]
+}
+
+test "an invisible word in the middle of a value has a break on each side" {
+  expect parts(`{a}`, "wrap a", "A \u{200b} B \u{200b}") == ["A", "\u{200b}", "B \u{200b}"]
 }
 
 test "a group with a wrapped value may break before it and inside it" {

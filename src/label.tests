@@ -181,6 +181,11 @@ test "no break leaves a line that shows nothing" {
   expect wrapped(5, [], "ab cd {blank} efghi") == "ab\ncd {blank}\nefghi"
 }
 
+test "an address is rejected if it could only fit with nothing showing beside a separator" {
+  expect wrapped(9, [], "Acme \u{200b}", "Billing").starts_with("line 1 is 14 columns wide")
+  expect wrapped(7, ["wrap b"], "Acme", "\u{200b} Billing").starts_with("line 1 is 14 columns wide")
+}
+
 test "a protected value moves down whole" {
   expect wrapped(12, ["protect b", "break before b"], "London", "SW1A 1AA") == "London\nSW1A 1AA"
 }

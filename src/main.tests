@@ -486,3 +486,11 @@ test "a heading keeps its field, and broken lines share the spare ones" with sce
     ]
   })
 }
+
+test "a wrapped value's invisible last word stays with the one before it" with scenarios {
+  template = template_of([`line {company}, {team}`, "wrap company"], max_width: 16, max_lines: 3)
+  with_tool(() => {
+    expect print_rows(template, ["country,company,team", "XX,Harbor Dental Co \u{200b},Billing"])
+      == CommandResult { stdout: "Harbor Dental\nCo \u{200b}, Billing\n" }
+  })
+}

@@ -43,6 +43,8 @@ table Word | text: Str {
   gapped   | "Elm   Rd"
   glued    | "St.\u{a0}Ann"
   hollow   | "Northam \u{a0} Eastham"
+  trailing | "Westham \u{200b}"
+  leading  | "\u{200b}  Southam"
 }
 
 table Rule | long: Str      | short: Str {
@@ -182,8 +184,12 @@ fn Case.cell(self, field: Field) -> Text {
 
 // These only know the characters in the tables above.
 fn width(text: Str) -> Int {
-  text.char_list().sum(c => if c is '\u{308}' { 0 } else if Int(c) >= 0x3000 { 2 } else { 1 })
+  text.char_list().sum(c => {
+    if c is '\u{308}' | '\u{200b}' { 0 } else if Int(c) >= 0x3000 { 2 } else { 1 }
+  })
 }
+
+fn shows(text: Str) -> Bool { text.chars.any(c => c is not ' ' | '\u{a0}' | '\u{200b}') }
 
 fn is_word_edge(beyond: u8?) -> Bool { beyond is none | some(' ' | ',' | '\'') }
 
@@ -286,11 +292,17 @@ fn Case.add_value(self, edit parts: List<Printed>, field: Field, stage: Int) {
   value = @abbreviated(field, stage)
   words: List<Str> = if @wraps(field) { value.split_text(" ") } else { [value] }
   var gap = ""
-  for word in words {
+  parts[parts.size - 1].fields.push((field, ""))
+  for at, word in words {
     if word != "" {
-      if gap != "" { parts.push(Printed { gap, is_in_value: true }) }
-      add_text(edit parts, word)
-      parts[parts.size - 1].fields.push((field, word))
+      if words[..at].any(other => shows(other)) and words[at..].any(other => shows(other)) {
+        parts.push(Printed { fields: [(field, "")], gap, is_in_value: true })
+        gap = ""
+      }
+
+      edit part = parts[parts.size - 1]
+      part.text.add(gap + word)
+      part.fields[part.fields.size - 1].1.add(gap + word)
       gap = ""
     }
 
@@ -321,7 +333,7 @@ fn Case.ways(self, parts: [Printed], start: Int, count: Int) -> List<List<Int>> 
   for end in start + 1..=parts.size {
     text = joined(parts[start..end]).text
     if width(text) > @max_width { break }
-    if text.chars.all(c => c is ' ' | '\u{a0}') { continue }
+    if not shows(text) { continue }
     for rest in @ways(parts, end, count - 1) { ways.push([end] + rest) }
   }
 
