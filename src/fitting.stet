@@ -1,5 +1,7 @@
-// Abbreviates a line until it fits, and breaks it if that isn't enough.
+// Abbreviates a line until it fits, and breaks it if that isn't enough. Capitals can be wider, as
+// SS is than ß, so each stage of a `caps-line` gets them before it's measured or broken.
 import ./breaks
+import ./capitals
 import ./characters
 import ./layout { Line, Span }
 import ./planning
@@ -53,7 +55,7 @@ fn break_up(line: Line, template: Template) -> List<Line>? {
     is_no_worse(result, after_fallbacks(line, template, stage), template)
   }
 
-  var current = line, best = break_as_is(line, template)
+  var current = line, best = break_as_is(capitals.apply(line, template.protected), template)
   for count, fallback in template.fallbacks {
     invariant current == after_fallbacks(line, template, count)
     invariant is_abbreviated_from(current, line, template)
@@ -66,7 +68,7 @@ fn break_up(line: Line, template: Template) -> List<Line>? {
     if next == current { continue }
 
     current = next
-    lines = break_as_is(current, template) else continue
+    lines = break_as_is(capitals.apply(copy current, template.protected), template) else continue
     if best is some(earlier) and earlier.size <= lines.size { continue }
     proof abbreviating_keeps_sound(lines, current, line, template)
     best = lines
@@ -315,11 +317,17 @@ pub fn shorten(line: Line, template: Template) -> Line {
       is_abbreviated_from(after_fallbacks(line, template, stage), line, template)
     }
 
-    if fits(current, template) { break }
+    if would_fit(current, template) { break }
     current = abbreviate(current, fallback, template.protected)
   }
 
-  current
+  capitals.apply(current, template.protected)
+}
+
+// An ordinary line is measured without making a copy of it.
+fn would_fit(line: Line, template: Template) -> Bool {
+  if not line.needs_capitals { return fits(line, template) }
+  fits(capitals.apply(line, template.protected), template)
 }
 
 // The line after the template's first `count` fallbacks.
@@ -364,6 +372,7 @@ fn abbreviate(line: Line, fallback: Fallback, protected: [Text]) -> Line {
       if not applies_to(fallback, span, protected) { return span }
       Span { ..span, text: fallback.abbreviation.apply(span.text) }
     }),
+    needs_capitals: line.needs_capitals,
   }
 }
 

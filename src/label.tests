@@ -235,3 +235,41 @@ test "a line may fit though a part of it doesn't, if two fields share an emoji" 
   (runner, rest) = ("\u{1f3c3}", "\u{1f3fd}\u{200d}\u{2640}\u{fe0f}")
   expect outcome(statements, runner, "{rest} abc") == "{runner}{rest}\nabc"
 }
+
+// The outcome for a label whose lines are `{a} {b}` in capitals, and `{c}`.
+fn in_capitals(max_width: Int, statements: [Str], a: Str, b: Str = "", c: Str = "") -> Text {
+  start = "max-width {max_width}\nmax-lines 3\ncaps-line \{a} \{b}\nline \{c}"
+  outcome([start, statements.join("\n")], a, b, c)
+}
+
+test "a caps-line is measured in capitals" {
+  expect in_capitals(7, [], "Gießen", c: "Gießen") == "GIESSEN\nGießen"
+  expect in_capitals(6, [], "Gießen", c: "Gießen").lines()
+    == [`line 1 is 7 columns wide, and XX allows 6 ({a} takes 7)`, "    GIESSEN", "          ^"]
+}
+
+test "a line that only its capitals make too wide is abbreviated, or else broken" {
+  expect in_capitals(13, ["abbreviate *straße to str."], "Hauptstraße", "5") == "HAUPTSTR. 5"
+  expect in_capitals(13, ["break before b"], "Hauptstraße", "5") == "HAUPTSTRASSE\n5"
+  expect in_capitals(9, ["wrap a"], "Am Fuß Ab Groß") == "AM FUSS\nAB GROSS"
+}
+
+test "each abbreviation is matched before the capitals, on one line or several" {
+  rules: List<Str> = ["abbreviate Landstraße to Lstraße", "abbreviate *straße to str.", "wrap a"]
+  expect in_capitals(5, rules, "Landstraße") == "LSTR."
+  expect in_capitals(5, rules, "Alte Landstraße") == "ALTE\nLSTR."
+  expect in_capitals(6, ["abbreviate Strasse to Str."], "Straße").contains("\n    STRASSE\n")
+}
+
+test "a protected value on a caps-line stays as it was given, and is measured so" {
+  expect in_capitals(15, ["protect b"], "London", "sw1a 1aa") == "LONDON sw1a 1aa"
+  expect in_capitals(8, ["protect b"], "Eva", "Groß") == "EVA Groß"
+  expect in_capitals(4, ["protect b", "break before b"], "Eva", "Groß") == "EVA\nGroß"
+}
+
+test "every reason that shows a caps-line shows it in capitals" {
+  expect in_capitals(4, ["wrap a"], "ab cde fgh", c: "ij")
+    .ends_with("\n    AB\n    CDE\n    FGH\n    --- no room below here ---\n    ij")
+  expect in_capitals(4, ["wrap a"], "Am Groß").lines()[1..]
+    == [`  this stretch is 5 columns wide ({a} takes 5)`, "    GROSS", "        ^"]
+}

@@ -15,7 +15,9 @@ pub type Opening =
 // so a comma in the data is never mistaken for a separator.
 pub data Span { source: Source, text: Text, opens: Opening = :nothing }
 
-pub data Line { spans: List<Span> }
+// A `caps-line` keeps its text as it was given while it's being abbreviated, and `needs_capitals`
+// until then.
+pub data Line { spans: List<Span>, needs_capitals: Bool = false }
 
 pub fn Line.text(self) -> Text {
   claim result == @joined()
@@ -99,7 +101,8 @@ pub fn fill(pattern: Pattern, address: Address) -> Line? {
 
   tidied = tidy(spans)
 
-  if tidied.is_empty() { none } else { Line { spans: tidied } }
+  if tidied.is_empty() { return none }
+  Line { spans: tidied, needs_capitals: pattern.is_in_capitals }
 }
 
 // A field's span holds the whole of its value.

@@ -9,7 +9,7 @@ pub type Piece = field(Text) | fixed(Text) | separator(Text)
 // Pieces that are printed together or not at all. A piece outside brackets is a group by itself.
 pub data Group { pieces: List<Piece> }
 
-pub type Pattern { pub readonly groups: List<Group> }
+pub type Pattern { pub readonly groups: List<Group>, pub readonly is_in_capitals: Bool }
   claim every group in @groups {
     every piece in group.pieces { is_sound(piece) }
   }
@@ -64,7 +64,7 @@ fn is_plain_text(c: Char) -> Bool {
 }
 
 // Reads the rest of `input` as a pattern.
-pub fn parse(edit input: scan.Scanner) -> Pattern {
+pub fn parse(edit input: scan.Scanner, is_in_capitals: Bool = false) -> Pattern {
   start = input.offset()
   var items = List<Item>()
   while not input.is_at_end() {
@@ -87,7 +87,7 @@ pub fn parse(edit input: scan.Scanner) -> Pattern {
       check_fixed_text(input, items, index)
     }
 
-    return Pattern { groups: items.map(item => Group { pieces: item.pieces }) }
+    return Pattern { groups: items.map(item => Group { pieces: item.pieces }), is_in_capitals }
   }
 
   // With no field to go missing there's nothing to tidy, so the line is printed as it's written.
@@ -98,7 +98,7 @@ pub fn parse(edit input: scan.Scanner) -> Pattern {
 
   whole = Item { at: start, pieces: [:fixed(text)] }
   check_characters(input, whole)
-  Pattern { groups: [Group { pieces: whole.pieces }] }
+  Pattern { groups: [Group { pieces: whole.pieces }], is_in_capitals }
 }
 
 fn Piece.text(self) -> Text {

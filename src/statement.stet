@@ -31,7 +31,8 @@ pub fn Statement.field_names(self) -> List<Word> {
 }
 
 const keywords =
-  "country, max-width, max-lines, line, break before, wrap, protect, require or abbreviate"
+  "country, max-width, max-lines, line, caps-line, break before, wrap, protect, require"
+    + " or abbreviate"
 
 // Returns none for a blank line or a comment.
 pub fn parse(line: Str) -> Statement? {
@@ -62,6 +63,7 @@ pub fn parse(line: Str) -> Statement? {
     "max-width" => :max_width(parse_limit(edit input))
     "max-lines" => :max_lines(parse_limit(edit input))
     "line" => :line(pattern.parse(edit input))
+    "caps-line" => :line(pattern.parse(edit input, is_in_capitals: true))
     "break" => parse_break(edit input)
     "wrap" => :wrap(parse_words(edit input, "a field's name"))
     "protect" => :protect(parse_words(edit input, "a field's name"))

@@ -34,8 +34,8 @@ test "each template is found under every name of its country" {
 test "every line that can't be parsed is reported" {
   expect faults("country\nwidth 3\nline \{a\ncountry \"US\nline a\u{1b}b") == [
     "1: expected a country's name or code",
-    "2: \"width\" isn't a statement. Use country, max-width, max-lines, line, break before, wrap,"
-      + " protect, require or abbreviate",
+    "2: \"width\" isn't a statement. Use country, max-width, max-lines, line, caps-line,"
+      + " break before, wrap, protect, require or abbreviate",
     `3: this { has no } to close it`,
     "4: this quote isn't closed",
     "5: the control character U+001B can't be printed on a label",
@@ -210,4 +210,15 @@ test "a faulty break before or wrap is explained" {
     == [`5: no line of this template prints a field named "nam"`]
   expect faults(start + "wrap Name\nprotect name")
     == [`5: "Name" is protected, so it can't be wrapped`]
+}
+
+test "a caps-line takes its place among the lines, and its fields may be named" {
+  template = parse(start + "caps-line \{city}\nline USA\ncaps-line Par avion\nwrap city")["us"]
+  expect template.patterns.map(pattern => pattern.is_in_capitals) == [false, true, false, true]
+}
+
+test "a caps-line has the same faults as a line" {
+  source = each("", `{city},`, `{city`, `[Apt]`, `({region})`, `{a}[, {b} ]{c}`, "\u{200b}")
+  expected = faults(start + "line {source}")
+  expect expected.size == 1 and faults(start + "caps-line {source}") == expected
 }
