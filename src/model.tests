@@ -45,6 +45,7 @@ table Word | text: Str {
   hollow   | "Northam \u{a0} Eastham"
   trailing | "Westham \u{200b}"
   leading  | "\u{200b}  Southam"
+  sharp    | "Großstraße"
 }
 
 table Rule | long: Str      | short: Str {
@@ -55,6 +56,7 @@ table Rule | long: Str      | short: Str {
   ending   | "*street"      | "st."
   start    | "North*"       | "Nth"
   wide     | "*東京都*"     | "東京"
+  sharp    | "*straße"      | "str."
 }
 
 // What a cell has around its value, or in place of one.
@@ -63,7 +65,7 @@ table Padding | around: Str | alone: Str {
   spaces      | " \u{a0}"   | "\u{200b}"
 }
 
-data ModelLine { first: Slot, rest: List<Link> } where rest.size <= 3
+data ModelLine { first: Slot, rest: List<Link>, is_in_capitals: Bool = false } where rest.size <= 3
 type Value = List<Word> where it.size <= 2
 type Width = Int where 4 <= it <= 30
 type Count = Int where 1 <= it <= 8
@@ -163,7 +165,10 @@ fn Case.template(self) -> Text {
   }
 
   for field in @break_before { text.add("\nbreak before {field.name}") }
-  for line in @all_lines() { text.add("\nline {line.source()}") }
+  for line in @all_lines() {
+    text.add("\n{if line.is_in_capitals { "caps-line" } else { "line" }} {line.source()}")
+  }
+
   for field in Field.all.filter(field => @wraps(field)) { text.add("\nwrap {field.name}") }
   for (rule, only) in @allowed_rules() {
     text.add("\nabbreviate \"{rule.long}\" to \"{rule.short}\"")
@@ -190,6 +195,10 @@ fn width(text: Str) -> Int {
 }
 
 fn shows(text: Str) -> Bool { text.chars.any(c => c is not ' ' | '\u{a0}' | '\u{200b}') }
+
+fn ModelLine.cased(self, text: Str) -> Text {
+  if @is_in_capitals { text.upper_ascii().replace("ß", "SS") } else { text }
+}
 
 fn is_word_edge(beyond: u8?) -> Bool { beyond is none | some(' ' | ',' | '\'') }
 
@@ -270,14 +279,14 @@ fn Case.stretches(self, line: ModelLine, stage: Int) -> List<Printed> {
     }
 
     match slot {
-      :field(field) => @add_value(edit parts, field, stage)
+      :field(field) => @add_value(edit parts, line, field, stage)
       :group(first, second) => {
-        add_text(edit parts, "Apt ")
-        @add_value(edit parts, first, stage)
+        add_text(edit parts, line.cased("Apt "))
+        @add_value(edit parts, line, first, stage)
         add_text(edit parts, "/")
-        @add_value(edit parts, second, stage)
+        @add_value(edit parts, line, second, stage)
       }
-      :word => add_text(edit parts, "North")
+      :word => add_text(edit parts, line.cased("North"))
     }
 
     previous = at
@@ -288,8 +297,8 @@ fn Case.stretches(self, line: ModelLine, stage: Int) -> List<Printed> {
 
 fn add_text(edit parts: List<Printed>, text: Str) { parts[parts.size - 1].text.add(text) }
 
-fn Case.add_value(self, edit parts: List<Printed>, field: Field, stage: Int) {
-  value = @abbreviated(field, stage)
+fn Case.add_value(self, edit parts: List<Printed>, line: ModelLine, field: Field, stage: Int) {
+  value = if field == @protected { @value(field) } else { line.cased(@abbreviated(field, stage)) }
   words: List<Str> = if @wraps(field) { value.split_text(" ") } else { [value] }
   var gap = ""
   parts[parts.size - 1].fields.push((field, ""))
@@ -593,6 +602,38 @@ test "busy cases with breaks match the model, and keep each label that needs non
 
   expect kept > 200 and saved > 200
   for kind in ["the label has", "this stretch", "columns wide after"] {
+    expect reasons.count(reason => reason.contains(kind)) > 50
+  }
+}
+
+test "busy cases with capitals match the model" {
+  set_time_limit(120s)
+  var rng = random.new(5), labels = List<Text>(), reasons = List<Text>(), widened = 0
+  for _ in 0..2500 {
+    var plain = Case {
+      ..random_case(edit rng),
+      break_before: Field.all.filter(_ => rng.below(2) > 0),
+      wrapped: Field.all.filter(_ => rng.below(2) > 0),
+      max_lines: 3 + rng.below(6),
+    }
+
+    plain.values[rng.below(3)] = [pick(edit rng, Word.all), :sharp]
+    if rng.below(2) == 0 { plain.rules.push((:sharp, none)) }
+    lines = plain.lines.map(line => ModelLine { ..line, is_in_capitals: rng.below(4) > 0 })
+    case = Case { ..plain, lines }
+    expect_match(case)
+    match case.verdict() {
+      :label(text) => labels.push(text)
+      :rejection(given) => {
+        reasons.extend(given)
+        widened += Int(plain.verdict() is :label(_))
+      }
+    }
+  }
+
+  expect widened > 20
+  for kind in ["GROSSSTRASSE", "GROSSSTR.", "Großstraße", "APT"] {
+    expect labels.count(label => label.contains(kind)) > 50
     expect reasons.count(reason => reason.contains(kind)) > 50
   }
 }
