@@ -71,9 +71,10 @@ comment is a whole line that begins with `#`. A `#` after a pattern isn't a comm
 | `max-width N` | No line may be wider than N columns. Required. |
 | `max-lines N` | No label may have more than N lines. Required. |
 | `line PATTERN` | The next line of the label. |
+| `caps-line PATTERN` | The same, but printed in capitals. |
 | `break before FIELD, …` | A line that's too wide may break just before each of these fields. |
 | `wrap FIELD, …` | A line that's too wide may break at the spaces in these fields' values. |
-| `protect FIELD, …` | These fields are never abbreviated or split, and never left off if they have a value. |
+| `protect FIELD, …` | These fields are never abbreviated, split or put in capitals, and never left off if they have a value. |
 | `require FIELD, …` | An address is rejected unless each of these fields is on its label. |
 | `require FIELD, … if FIELD` | The same, but only for an address in which the last field has a value. |
 | `abbreviate LONG to SHORT` | A fallback for every field that isn't protected. |
@@ -111,6 +112,20 @@ colon is a heading, and keeps the separator that's written after it.
 | `{city}, {region} {postcode}` | region | `Salem, 97301` |
 | `{postcode}-{extra} {city}` | extra | `97301 Salem` |
 | `Attn: {contact}, {team}` | contact | `Attn: Sales` |
+
+### Capitals
+`caps-line` works wherever `line` does, and prints its values, fixed text and short forms in capitals.
+The German sample's `caps-line {postcode} {city}` gives `60327 FRANKFURT AM MAIN`.
+
+- Capitals are Unicode's usual ones, whatever the country: é becomes É, ß becomes SS, and i becomes I.
+  So Turkish İ has to be in the data already. Anything that has no capital stays as it is.
+- A protected value is still printed exactly as it was given. With `protect postcode`,
+  `caps-line {city} {postcode}` gives `LONDON sw1a 1aa`, so don't protect a field that needs capitals.
+- Abbreviations are matched in the value as it was given, so `abbreviate *straße to str.` still
+  applies, and prints `STR.`
+- The line is measured in capitals, so `Gießen` takes seven columns. If it's broken, or shown in a
+  reason, that's in capitals too.
+- A field that's also on an ordinary `line` keeps its case there.
 
 ### Fields that have to be on the label
 Any field may be missing unless the template requires it. So the US template above prints a row with

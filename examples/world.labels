@@ -21,7 +21,7 @@ country DE, Germany, Deutschland
   line {company}
   line {name}
   line {street} {number}[/{unit}]
-  line {postcode} {city}
+  caps-line {postcode} {city}
   line GERMANY
   wrap company
   protect name, postcode

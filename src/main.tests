@@ -115,7 +115,7 @@ test "the example in README.md" with scenarios {
     expect ran.stdout.split_text("\n\n") == [
       "Ann North\n1200 North Lakeshore Blvd\nChicago, IL 60610",
       "Smith, Jones & Co.\n5 Elm Street, Apt 2B\nSalem, 97301",
-      "Jürgen Groß\nFriedrich-Ebert-Str. 17\n60327 Frankfurt am Main\nGERMANY",
+      "Jürgen Groß\nFriedrich-Ebert-Str. 17\n60327 FRANKFURT AM MAIN\nGERMANY",
       "〒100-0005\n東京都千代田区丸の内1-2-3\n(株)さくら国際物流サービス\n山田 太郎 様\nJAPAN",
       "Bo Li\n9 Main Street\nRancho Santa Margarita\nCA 92688-1234\n",
     ]
@@ -138,8 +138,8 @@ test "the German example rejects a unit with no house number" with scenarios {
     write_file("t", world)
     expect run_command("print t -", input: input) == CommandResult {
       exit_code: 1,
-      stdout: "Jan Roth\nHauptstraße 17/4\n10115 Berlin\nGERMANY\n\n"
-        + "Uta Roth\nSchlosshof\n10115 Berlin\nGERMANY\n",
+      stdout: "Jan Roth\nHauptstraße 17/4\n10115 BERLIN\nGERMANY\n\n"
+        + "Uta Roth\nSchlosshof\n10115 BERLIN\nGERMANY\n",
       stderr: """
         standard input:2: rejected: \{unit} has a value, so \{number} is required, but it's missing
         2 labels printed, 1 address rejected

@@ -60,3 +60,23 @@ grep -q '^pasted:2: rejected: the label has 2502 lines' err
 sed 's/max-lines 3/max-lines 3000/' templates > tall
 timeout 10 "$PROGRAM" print tall pasted > out
 [ "$(grep -cx 'N Lakeshore Blvd St' out)" = 2500 ]
+
+sed 's/^  line/  caps-line/' tall > capitals
+timeout 10 "$PROGRAM" print capitals pasted > out
+[ "$(grep -cx 'N LAKESHORE BLVD ST' out)" = 2500 ]
+
+"$PROGRAM" print capitals many > out
+sed 's/Zoë/ZOË/; s/North Lakeshore Blvd/NORTH LAKESHORE BLVD/' expected | cmp - out
+
+# Of all the runs of spaces in this value, only one has something visible on both sides.
+awk 'BEGIN {
+  printf "country,name,street,zip\nUS,Al,"
+  for (i = 1; i <= 100000; i++) printf "\342\200\213 "
+  printf "Elm Road"
+  for (i = 1; i <= 100000; i++) printf " \342\200\213"
+  print ",1"
+}' > hollow
+code=0
+timeout 10 "$PROGRAM" print capitals hollow > out 2> err || code=$?
+[ "$code" = 1 ]
+[ "$(grep -c '^  this stretch is 10000[34] columns wide' err)" = 2 ]
