@@ -236,9 +236,12 @@ at the text that's written to standard output. They're about runs that finish.
   others.
 - Two things on a line have a separator between them exactly if the pattern has one there, outside
   the groups that were left out, and it's one of those. Tidying changes nothing else.
-- Every line shows something, and every separator stands between two things that show, unless one is
-  an invisible word of a wrapped value.
-- Wherever a protected field is printed, it holds exactly the address's value.
+- Every line shows something, and each of the template's separators stands between two things that
+  show. (That capitals still show, and have no control character, is checked each time they're made.)
+- Wherever a protected field is printed, it holds exactly the address's value, even on a `caps-line`.
+- On a `caps-line`, the fixed text and the other values are replaced by their capitals, after the
+  abbreviations and before the line is measured or broken. That changes nothing else, and no other
+  line gets it.
 - Each line gets the template's abbreviations in order, and none once it fits on the number of lines
   that it's printed on. Each is applied to the fields that it's for. It puts the short form, as written
   or in capitals, in place of each match, and keeps the rest of the value byte for byte.
@@ -246,6 +249,8 @@ at the text that's written to standard output. They're about runs that finish.
 **A broken line**
 - It breaks only where its template allows. It loses nothing but the separator or the spaces at each
   break, keeps everything in order, and never splits a protected value.
+- A wrapped value may break at just the runs of spaces that have something visible on both sides,
+  within that value.
 - It takes the fewest lines that any allowed breaks need, at any stage of its abbreviations. So an
   address is rejected for overflow only if none would make it fit. This, and that it gets no needless
   abbreviation, take for granted that what follows a separator is never wider than its whole line,
@@ -256,6 +261,7 @@ at the text that's written to standard output. They're about runs that finish.
 - Reading the command line and the files, and choosing between commas, semicolons and tabs.
 - That a run is stopped for a faulty file and only for one, and prints nothing besides its labels.
 - Measuring width. The claims use the same function as the code.
+- That Unicode's capitals change nothing but case, which is tried on every character.
 - Where a word or a letter with its accents ends, which letters count as the same, what `*` allows,
   and when a match gets capitals. The claims share these with the code too.
 - Which separator stays where several meet, and that a missing group never runs together two things
@@ -266,4 +272,5 @@ at the text that's written to standard output. They're about runs that finish.
   blame for a group.
 
 Labels, reasons and whole files are compared with a separate, plain model on thousands of cases, and
-the built program is run on 100,000 addresses and on a wrapped value of 10,000 words.
+the built program is run on 100,000 addresses and on a wrapped value of 10,000 words, with and
+without capitals.

@@ -36,7 +36,7 @@ pub fn Abbreviation.new(phrase: Str, short: Str) -> Abbreviation {
   if characters.width(short) >= characters.width(long) { fail Flaw.not_shorter }
 
   capitals = unicode.upper(short)
-  if is_illegible(short) or is_illegible(capitals) { fail Flaw.illegible }
+  if characters.is_illegible(short) or characters.is_illegible(capitals) { fail Flaw.illegible }
 
   Abbreviation {
     long,
@@ -46,10 +46,6 @@ pub fn Abbreviation.new(phrase: Str, short: Str) -> Abbreviation {
     may_follow_letters: phrase.starts_with("*"),
     may_precede_letters: phrase.ends_with("*"),
   }
-}
-
-fn is_illegible(text: Str) -> Bool {
-  characters.is_invisible(text) or characters.find_unprintable(text) is not none
 }
 
 // Replaces every match in `text`, and keeps the rest of it byte for byte. Whole graphemes are

@@ -50,8 +50,8 @@ test "an abbreviation that can't work is refused" {
 
 test "no short form is refused because of its capitals" {
   for code in u32(0)..0x2_0000 {
-    if Char.of(code) is some(c) and not is_illegible("{c}") {
-      expect not is_illegible(unicode.upper("{c}"))
+    if Char.of(code) is some(c) and not characters.is_illegible("{c}") {
+      expect not characters.is_illegible(unicode.upper("{c}"))
     }
   }
 }

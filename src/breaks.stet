@@ -10,6 +10,7 @@ pub fn split(line: Line, template: Template) -> List<Span> {
   claim layout.joined(result) == line.joined()
   claim if template.wrapped.is_empty() { result == line.spans }
   claim if layout.is_tidy(line.spans) { layout.is_tidy(result) }
+  claim if line.is_legible() and layout.is_tidy(line.spans) { layout.neighbors_show(result) }
   claim every name: Text {
     layout.has_field(result, name) == layout.has_field(line.spans, name)
   }
@@ -34,10 +35,21 @@ pub fn split(line: Line, template: Template) -> List<Span> {
       }
     }
 
+    invariant if line.is_legible() and layout.is_tidy(line.spans) {
+      layout.neighbors_show(spans) and ends_in_sight(spans)
+    }
+
     if is_wrapped(span, template) { spans.append(split_value(span)) } else { spans.push(span) }
   }
 
   spans
+}
+
+// The last span that isn't a separator shows.
+spec fn ends_in_sight(spans: [Span]) -> Bool {
+  last = spans.last() else return true
+  if last.source is not :separator { return characters.shows(last.text) }
+  spans.size > 1 and characters.shows(spans[spans.size - 2].text)
 }
 
 spec fn with_words_split(spans: [Span], template: Template) -> [Span] {
@@ -60,7 +72,28 @@ fn is_wrapped(span: Span, template: Template) -> Bool {
 // Invisible words at either end stay with the nearest word that shows. A break there could leave
 // the template's separator with nothing to be seen on one side, as in ", Billing".
 fn split_value(value: Span) -> List<Span> {
+  require value.source is not :separator
+
+  claim layout.joined(result) == value.text
+  claim result.size % 2 == 1 and result[0].opens == value.opens
+  claim every index, span in result { is_piece_or_spaces(span, index, value) }
+
+  // Something in the value shows before every break, and something after it.
+  claim if characters.shows(value.text) {
+    characters.shows(result[0].text) and characters.shows(result[result.size - 1].text)
+  }
+
+  // It may break at every run of spaces that has that.
+  claim every at, run in split_words(value) {
+    if run.source is :separator and is_between_visible(split_words(value), at) {
+      any index, span in result {
+        span == run and layout.joined(result[..index]) == layout.joined(split_words(value)[..at])
+      }
+    }
+  }
+
   words = split_words(value)
+  proof layout.text_of_spans(words)
   first = words.find_where(is_visible_word) else return [value]
   last = words.find_last_where(is_visible_word) else panic("a word was just found")
   if first == 0 and last == words.size - 1 { return words }
@@ -68,7 +101,32 @@ fn split_value(value: Span) -> List<Span> {
 
   head = Span { ..words[0], text: layout.text_of(words[..first + 1]) }
   tail = Span { ..words[last], text: layout.text_of(words[last..]) }
-  [head] + words[first + 1..last] + [tail]
+  proof layout.text_of_spans(words[..first + 1])
+  proof layout.text_of_spans(words[last..])
+  prove words == words[..first + 1] + words[first + 1..last] + words[last..]
+  pieces = [head] + words[first + 1..last] + [tail]
+  prove every at in first + 1..last {
+    pieces[at - first] == words[at]
+      and layout.joined(pieces[..at - first]) == layout.joined(words[..at])
+  } by {
+    prove pieces[..at - first] == [pieces[0]] + words[first + 1..at]
+    prove words[..at] == words[..first + 1] + words[first + 1..at]
+  }
+
+  prove every at in 0..words.size {
+    if is_between_visible(words, at) { first < at < last }
+  }
+
+  pieces
+}
+
+spec fn is_between_visible(spans: [Span], at: Int) -> Bool {
+  (any index, span in spans {
+    index < at and span.source is not :separator and characters.shows(span.text)
+  })
+    and any index, span in spans {
+      index > at and span.source is not :separator and characters.shows(span.text)
+    }
 }
 
 fn is_visible_word(span: Span) -> Bool {
@@ -99,10 +157,14 @@ fn split_words(value: Span) -> List<Span> {
   spans
 }
 
-// Words, which have no space in them, alternate with runs that have nothing else.
 spec fn is_word_or_spaces(span: Span, index: Int, value: Span) -> Bool {
+  is_piece_or_spaces(span, index, value) and (index % 2 == 1 or not span.text.has(' '))
+}
+
+// Pieces of the value alternate with runs that have nothing but spaces.
+spec fn is_piece_or_spaces(span: Span, index: Int, value: Span) -> Bool {
   if index % 2 == 0 {
-    span.source == value.source and not span.text.has(' ') and (index == 0 or span.opens is :word)
+    span.source == value.source and (index == 0 or span.opens is :word)
   } else {
     span.source is :separator
       and span.text.size > 0

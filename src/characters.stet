@@ -57,6 +57,8 @@ spec fn is_control_code(code: Int) -> Bool {
 
 pub spec fn is_legible(text: [u8]) -> Bool { shows(text) and is_printable(text) }
 
+pub fn is_illegible(text: Str) -> Bool { is_invisible(text) or find_unprintable(text) is not none }
+
 // Splits `text` into the characters that a person sees, such as a letter with its accents.
 pub fn graphemes(text: Str) -> List<Str> {
   claim joined(result) == text

@@ -52,29 +52,42 @@ fn break_up(line: Line, template: Template) -> List<Line>? {
   claim if result is some(lines) { is_sound(lines, line, template) }
   claim if result is some(lines) { is_broken_soonest(lines, line, template) }
   claim every stage in 0..=template.fallbacks.size {
-    is_no_worse(result, after_fallbacks(line, template, stage), template)
+    is_no_worse(result, at_stage(line, template, stage), template)
   }
 
-  var current = line, best = break_as_is(capitals.apply(line, template.protected), template)
+  var current = line, best = break_in_case(line, template)
   for count, fallback in template.fallbacks {
     invariant current == after_fallbacks(line, template, count)
     invariant is_abbreviated_from(current, line, template)
     invariant if best is some(found) { is_broken_soonest(found, line, template) }
     invariant every stage in 0..=count {
-      is_no_worse(best, after_fallbacks(line, template, stage), template)
+      is_no_worse(best, at_stage(line, template, stage), template)
     }
 
     next = abbreviate(current, fallback, template.protected)
     if next == current { continue }
 
     current = next
-    lines = break_as_is(capitals.apply(copy current, template.protected), template) else continue
+    lines = break_in_case(current, template) else continue
     if best is some(earlier) and earlier.size <= lines.size { continue }
     proof abbreviating_keeps_sound(lines, current, line, template)
     best = lines
   }
 
   best
+}
+
+fn break_in_case(line: Line, template: Template) -> List<Line>? {
+  claim if result is some(lines) {
+    is_broken_from(lines, capitals.apply(line, template.protected), template)
+      and is_sound(lines, line, template)
+  }
+
+  claim is_no_worse(result, capitals.apply(line, template.protected), template)
+
+  printed = capitals.apply(line, template.protected)
+  prove if is_neat(line) { is_neat(printed) }
+  break_as_is(printed, template)
 }
 
 fn break_as_is(line: Line, template: Template) -> List<Line>? {
@@ -107,21 +120,21 @@ fn break_as_is(line: Line, template: Template) -> List<Line>? {
   lines
 }
 
-// The lines are `full`, with nothing done to it but abbreviating and breaking.
+// The lines are `full`, with nothing done to it but abbreviating, any capitals, and breaking.
 pub spec fn is_fitted_from(lines: [Line], full: Line, template: Template) -> Bool {
   any short: Line {
+    printed = capitals.apply(short, template.protected)
     is_abbreviated_from(short, full, template)
-      and (lines == [short] or is_broken_from(lines, short, template))
+      and (lines == [printed] or is_broken_from(lines, printed, template))
   }
 }
 
 // The line had the fallbacks in order, and only while it couldn't be broken into this many lines.
 spec fn is_broken_soonest(lines: [Line], full: Line, template: Template) -> Bool {
   any stage in 0..=template.fallbacks.size {
-    is_broken_from(lines, after_fallbacks(full, template, stage), template)
-      and every fewer in 0..stage {
-        not can_fit_as_is(after_fallbacks(full, template, fewer), template, lines.size)
-      }
+    is_broken_from(lines, at_stage(full, template, stage), template) and every fewer in 0..stage {
+      not can_fit_as_is(at_stage(full, template, fewer), template, lines.size)
+    }
   }
 }
 
@@ -163,10 +176,12 @@ spec fn is_unsplit(line: Line) -> Bool {
   every span in line.spans { span.opens is not :word }
 }
 
-// A line that's fit to print. One word of a wrapped value may be invisible, but the line may not.
+// A line that's fit to print. A word in the middle of a wrapped value may be invisible, but the
+// line may not.
 pub spec fn is_presentable(line: Line, template: Template) -> Bool {
   line.spans.size > 0
     and layout.is_tidy(line.spans)
+    and layout.neighbors_show(line.spans)
     and characters.is_legible(line.joined())
     and every span in line.spans {
       span.source is :separator
@@ -185,7 +200,7 @@ spec fn is_sound(lines: [Line], full: Line, template: Template) -> Bool {
 // At some stage of its abbreviations, the line fits on `count` lines or fewer.
 pub spec fn can_fit(line: Line, template: Template, count: Int) -> Bool {
   any stage in 0..=template.fallbacks.size {
-    can_fit_as_is(after_fallbacks(line, template, stage), template, count)
+    can_fit_as_is(at_stage(line, template, stage), template, count)
   }
 }
 
@@ -253,24 +268,23 @@ proof fn part_is_presentable(part: Line, spans: [Span], start: Int, end: Int, te
   require every span in spans { characters.is_printable(span.text) }
 
   claim part.spans.size > 0 and layout.is_tidy(part.spans) and characters.is_legible(part.joined())
+  claim if layout.neighbors_show(spans) { layout.neighbors_show(part.spans) }
 
   layout.text_of_spans(part.spans)
 }
 
 proof fn needs_no_breaks(line: Line, template: Template, count: Int) {
   require is_neat(line), can_fit(line, template, count), not template.allows_breaks()
-  require all_stages_are_abbreviated(line, template)
+  require all_stages_are_neat(line, template)
 
-  claim any stage in 0..=template.fallbacks.size {
-    fits(after_fallbacks(line, template, stage), template)
-  }
+  claim any stage in 0..=template.fallbacks.size { fits(at_stage(line, template, stage), template) }
 
   prove every stage in 0..=template.fallbacks.size {
-    if can_fit_as_is(after_fallbacks(line, template, stage), template, count) {
-      fits(after_fallbacks(line, template, stage), template)
+    if can_fit_as_is(at_stage(line, template, stage), template, count) {
+      fits(at_stage(line, template, stage), template)
     }
   } by {
-    fits_unbroken(after_fallbacks(line, template, stage), template, count)
+    fits_unbroken(at_stage(line, template, stage), template, count)
   }
 }
 
@@ -297,24 +311,30 @@ proof fn fits_unbroken(line: Line, template: Template, count: Int) {
 // Applies the template's fallbacks in order, and stops as soon as the line fits. If it never does,
 // the result has had them all.
 pub fn shorten(line: Line, template: Template) -> Line {
-  claim is_abbreviated_from(result, line, template)
-  claim if line.is_legible() { result.is_legible() }
-  claim any count in 0..=template.fallbacks.size {
-    result == after_fallbacks(line, template, count)
-      and (fits(result, template) or count == template.fallbacks.size)
-      and every fewer in 0..count { not fits(after_fallbacks(line, template, fewer), template) }
+  claim any short: Line {
+    is_abbreviated_from(short, line, template)
+      and result == capitals.apply(short, template.protected)
   }
 
-  claim if not fits(result, template) { all_stages_are_abbreviated(line, template) }
+  claim if line.is_legible() { result.is_legible() }
+  claim any count in 0..=template.fallbacks.size {
+    result == at_stage(line, template, count)
+      and (fits(result, template) or count == template.fallbacks.size)
+      and every fewer in 0..count { not fits(at_stage(line, template, fewer), template) }
+  }
+
+  claim if is_neat(line) and not fits(result, template) { all_stages_are_neat(line, template) }
 
   var current = line
   for count, fallback in template.fallbacks {
     // The line has had `count` fallbacks, and didn't fit before any of them.
     invariant current == after_fallbacks(line, template, count)
-      and every fewer in 0..count { not fits(after_fallbacks(line, template, fewer), template) }
+      and every fewer in 0..count { not fits(at_stage(line, template, fewer), template) }
 
-    invariant every stage in 0..=count {
-      is_abbreviated_from(after_fallbacks(line, template, stage), line, template)
+    invariant is_abbreviated_from(current, line, template)
+    invariant if line.is_legible() { current.is_legible() }
+    invariant every stage in 0..count {
+      if is_neat(line) { is_neat(at_stage(line, template, stage)) }
     }
 
     if would_fit(current, template) { break }
@@ -326,8 +346,16 @@ pub fn shorten(line: Line, template: Template) -> Line {
 
 // An ordinary line is measured without making a copy of it.
 fn would_fit(line: Line, template: Template) -> Bool {
+  claim result == fits(capitals.apply(line, template.protected), template)
+  claim if is_neat(line) { is_neat(capitals.apply(line, template.protected)) }
+
   if not line.needs_capitals { return fits(line, template) }
   fits(capitals.apply(line, template.protected), template)
+}
+
+// The line as it would be printed after `count` fallbacks. They never see its capitals.
+spec fn at_stage(line: Line, template: Template, count: Int) -> Line {
+  capitals.apply(after_fallbacks(line, template, count), template.protected)
 }
 
 // The line after the template's first `count` fallbacks.
@@ -337,25 +365,25 @@ spec fn after_fallbacks(line: Line, template: Template, count: Int) -> Line {
   abbreviate(before, template.fallbacks[count - 1], template.protected)
 }
 
-spec fn all_stages_are_abbreviated(line: Line, template: Template) -> Bool {
-  every stage in 0..=template.fallbacks.size {
-    is_abbreviated_from(after_fallbacks(line, template, stage), line, template)
-  }
+spec fn all_stages_are_neat(line: Line, template: Template) -> Bool {
+  every stage in 0..=template.fallbacks.size { is_neat(at_stage(line, template, stage)) }
 }
 
 // The lines differ only in the text of fields that aren't protected.
 pub spec fn is_abbreviated_from(short: Line, long: Line, template: Template) -> Bool {
-  short.spans.size == long.spans.size and every index, span in long.spans {
-    if span.source is :field(name) and not template.protected.has(name) {
-      short.spans[index].source == span.source and short.spans[index].opens == span.opens
-    } else {
-      short.spans[index] == span
+  short.needs_capitals == long.needs_capitals
+    and short.spans.size == long.spans.size
+    and every index, span in long.spans {
+      if span.source is :field(name) and not template.protected.has(name) {
+        short.spans[index].source == span.source and short.spans[index].opens == span.opens
+      } else {
+        short.spans[index] == span
+      }
     }
-  }
 }
 
 fn abbreviate(line: Line, fallback: Fallback, protected: [Text]) -> Line {
-  claim result.spans.size == line.spans.size
+  claim result.spans.size == line.spans.size and result.needs_capitals == line.needs_capitals
   claim if line.is_legible() { result.is_legible() }
   claim every index, span in line.spans {
     result.spans[index].source == span.source

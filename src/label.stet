@@ -34,7 +34,7 @@ pub fn make(template: Template, address: Address) -> Label {
     every line in result.lines { keeps_protected_fields(line, template, address) }
   }
 
-  // What's on either side of a separator can be seen, unless it's one word of a wrapped value.
+  // What's on either side of each of the template's separators can be seen.
   claim if succeeds {
     every line in result.lines { fitting.is_presentable(line, template) }
   }
@@ -61,7 +61,8 @@ pub fn make(template: Template, address: Address) -> Label {
     }
   }
 
-  // The lines are the template's, in its order, with their fixed text and separators.
+  // The lines are the template's, in its order, with their fixed text and separators. Just the
+  // `caps-line`s are in capitals.
   claim if succeeds { follows_template(result.lines, template, address) }
 
   // Fitting is the only change that's made, and only an address that overflows is called one.
@@ -217,6 +218,7 @@ fn fill_all(template: Template, address: Address) -> List<Line> {
   claim result.size == printed_patterns(template, address).size
   claim every index, pattern in printed_patterns(template, address) {
     layout.is_tidied_from(result[index].spans, layout.written(pattern, address))
+      and result[index].needs_capitals == pattern.is_in_capitals
   }
 
   claim every line in result { line.spans.size > 0 and layout.is_tidy(line.spans) }
@@ -293,6 +295,7 @@ spec fn follows_template(lines: [Line], template: Template, address: Address) ->
     and full.size == patterns.size
     and every index, pattern in patterns {
       layout.is_tidied_from(full[index].spans, layout.written(pattern, address))
+        and full[index].needs_capitals == pattern.is_in_capitals
         and fitting.is_fitted_from(fitting.fit(full[index], template), full[index], template)
     }
 }

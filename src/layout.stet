@@ -92,6 +92,7 @@ pub fn fill(pattern: Pattern, address: Address) -> Line? {
 
   // The line is the pattern's complete groups, with nothing changed but their separators.
   claim (result is not none) == is_printed(pattern, address)
+  claim if result is some(line) { line.needs_capitals == pattern.is_in_capitals }
   claim if result is some(line) { is_tidied_from(line.spans, written(pattern, address)) }
 
   spans = pattern.groups.flat_map(group => fill_group(group, address))
@@ -123,6 +124,16 @@ pub spec fn is_tidy(spans: [Span]) -> Bool {
   every index, span in spans {
     if span.source is :separator {
       0 < index < spans.size - 1 and spans[index + 1].source is not :separator
+    }
+  }
+}
+
+// Each of the template's separators stands between two things that show. The others are the spaces
+// inside a wrapped value.
+pub spec fn neighbors_show(spans: [Span]) -> Bool {
+  every at in 1..spans.size - 1 {
+    if spans[at].source is :separator and spans[at + 1].opens is not :word {
+      characters.shows(spans[at - 1].text) and characters.shows(spans[at + 1].text)
     }
   }
 }
