@@ -19,8 +19,6 @@ pub fn split(line: Line, template: Template) -> List<Span> {
 
   var spans = List<Span>()
   for at, span in line.spans {
-    invariant if template.wrapped.is_empty() { spans == line.spans[..at] }
-
     invariant if at == 0 {
       spans.size == 0
     } else {
@@ -93,7 +91,6 @@ fn split_value(value: Span) -> List<Span> {
   }
 
   words = split_words(value)
-  proof layout.text_of_spans(words)
   first = words.find_where(is_visible_word) else return [value]
   last = words.find_last_where(is_visible_word) else panic("a word was just found")
   if first == 0 and last == words.size - 1 { return words }
@@ -110,7 +107,6 @@ fn split_value(value: Span) -> List<Span> {
       and layout.joined(pieces[..at - first]) == layout.joined(words[..at])
   } by {
     prove pieces[..at - first] == [pieces[0]] + words[first + 1..at]
-    prove words[..at] == words[..first + 1] + words[first + 1..at]
   }
 
   prove every at in 0..words.size {

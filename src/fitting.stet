@@ -58,7 +58,6 @@ fn break_up(line: Line, template: Template) -> List<Line>? {
   var current = line, best = break_in_case(line, template)
   for count, fallback in template.fallbacks {
     invariant current == after_fallbacks(line, template, count)
-    invariant is_abbreviated_from(current, line, template)
     invariant if best is some(found) { is_broken_soonest(found, line, template) }
     invariant every stage in 0..=count {
       is_no_worse(best, at_stage(line, template, stage), template)

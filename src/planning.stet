@@ -145,6 +145,7 @@ fn plan_all(spans: [Span], template: Template) -> List<Plan?> {
   // A line that's too wide stays so if it starts earlier, so each end is only ruled out once.
   var reach = spans.size
   for start in reverse 0..spans.size {
+    // Each plan that has been made is the best from its edge.
     invariant every done in start..spans.size { is_best(plans[done], spans, plans, done, template) }
     invariant every end in reach + 1..plans.size {
       plans[end] is none or not tails_fit(spans, start, end, template)
