@@ -216,8 +216,7 @@ at the text that's written to standard output. They're about runs that finish.
 - Each value is the trimmed cell from its own column, and no address is printed if its template has a
   field with no column.
 - A template keeps its limits, protected fields and requirements, and its lines and abbreviations in
-  their order. Only `protect` protects a field. It may break at just the fields that `wrap` and
-  `break before` name.
+  their order. It marks just the fields that `protect`, `wrap` and `break before` name.
 
 **A label**
 - It's within the template's width and number of lines, and has no control character, line break or
@@ -227,7 +226,7 @@ at the text that's written to standard output. They're about runs that finish.
   for a protected field. (Each address is checked for these too.)
 - It's the label that the template would make without its requirements.
 - If the template would make a label without `wrap` and `break before`, it makes that one with them.
-- Once a row has its template, it's rejected only if it overflows however it's fitted, has an
+- Once a row has its template, it's rejected only if it still overflows after fitting, has an
   unprintable character in a field that would be printed, has no field to print, or would lack a
   required field or a protected value. The rejection holds every field that it would lack, and why
   that's needed, whatever else is wrong.
@@ -236,8 +235,9 @@ at the text that's written to standard output. They're about runs that finish.
   others.
 - Two things on a line have a separator between them exactly if the pattern has one there, outside
   the groups that were left out, and it's one of those. Tidying changes nothing else.
-- Every line shows something, and each of the template's separators stands between two things that
-  show. (That capitals still show, and have no control character, is checked each time they're made.)
+- Every line shows something. On a line with fields, each of the template's separators stands between
+  two things that show. (That capitals still show, and have no control character, is checked each time
+  they're made.)
 - Wherever a protected field is printed, it holds exactly the address's value, even on a `caps-line`.
 - On a `caps-line`, the fixed text and the other values are replaced by their capitals, after the
   abbreviations and before the line is measured or broken. That changes nothing else, and no other
@@ -249,12 +249,14 @@ at the text that's written to standard output. They're about runs that finish.
 **A broken line**
 - It breaks only where its template allows. It loses nothing but the separator or the spaces at each
   break, keeps everything in order, and never splits a protected value.
-- A wrapped value may break at just the runs of spaces that have something visible on both sides,
-  within that value.
-- It takes the fewest lines that any allowed breaks need, at any stage of its abbreviations. So an
-  address is rejected for overflow only if none would make it fit. This, and that it gets no needless
-  abbreviation, take for granted that what follows a separator is never wider than its whole line,
-  which is only tested.
+- When a value is wrapped, it may break at just the runs of spaces that have something visible on both
+  sides, within that value.
+- It takes the fewest lines that any allowed breaks need, at any stage of its abbreviations, and gets
+  no needless abbreviation. So an address is rejected for overflow only if no allowed breaks would make
+  it fit. The proof of this takes three things for granted, which are only tested:
+  - Wrapping is tried on every field that `wrap` names.
+  - A part of a line that fits is never taken to be too wide.
+  - What follows a separator is never wider than its whole line.
 
 **Only tested**
 - Parsing the statements and patterns, dividing them among the countries, and a template's faults.
