@@ -56,3 +56,50 @@ corrected.
   width. The tests caught both slips.
 - That separators stand between two things that show holds only on a line with fields.
   `line - AIR MAIL -` is printed as it's written.
+
+## 2027-01-07, at 9139b4e
+
+**No bug was found.** This review looked where the last one didn't: at faulty templates, the wording
+of reasons, and the width of every character.
+
+### What was tried
+- 30,000 randomly damaged copies of the sample templates. None caused a panic, `check` and `print`
+  gave the same faults, and each fault showed the line that it named.
+- 4,000 random address files, with all three separators, shuffled columns, blank rows and cells of
+  several lines. Each row got one outcome, and each rejection the right line number. The totals were
+  right, as were the widths, marks and counts in 21,000 reasons.
+- Every Unicode character but CR and LF, on a `line` and on a `caps-line`. Widths were compared with
+  the C library's for those in Unicode 14. They differ only for the two-part vowels in NOTES.md, and
+  for some rare signs, such as U+0600.
+- Templates with a byte-order mark, curly quotes or the largest limits. Lists in UTF-16 or Latin-1,
+  two lists joined, a file name that isn't UTF-8, and closed or full standard streams.
+- A million rejections took 1.5 s. Time grows with the abbreviations: 200 more in the US sample took
+  100,000 addresses, a tenth of them too wide, from 0.5 s to 9 s. The slowest was 10,000 addresses that
+  all had to be wrapped, under 500 abbreviations, at about 40 s.
+
+### For the owner to decide
+None of these breaks a written rule, but each could hurt a user. All but the second exit with 0 and
+give no warning. The worst is first. The last review's six are still open.
+
+1. **A value that its template doesn't print is dropped.** The Japanese sample has no `{unit}`, so
+   unit 405 at `丸の内1-3` gets a label without it, though the same column is printed for the US and
+   Germany. Should a run warn of a value in a column that only other countries print?
+2. **Two lists joined with their columns in different orders give wrong labels.** With
+   `line {street} {number}/{unit}`, the last row below prints `Ring 4/17`, and not `Ring 17/4`. The only
+   sign is that line 3 is rejected, since `there's no template for the country "country"`. Should a
+   second row of column names stop the run if it differs from the first?
+
+       country,street,number,unit
+       X,Ring,17,4
+       country,street,unit,number
+       X,Ring,4,17
+
+3. **The Japanese sample can run two numbers together.** It has `{street}{number}`, so `丸の内2` and
+   `1-3` print as `丸の内21-3`, which reads as another address. Should it keep them apart?
+4. **Text that was damaged earlier is printed.** A list that has been through the wrong encoding has
+   U+FFFD in place of its accented letters, and prints `50667 K�LN`. Should that reject the address?
+5. **A missing field can leave an `&` or a doubled comma.** With no partner,
+   `{first} & {partner} {surname}` prints `Ann & Lee`, though `{first}[ & {partner}] {surname}` is
+   right. With no title, `[{name}\,] {title}, {company}` prints `Al,, Acme`. Should `check` warn of these?
+6. **A short form can double a full stop.** The US sample makes `Lakeside Supplies Inc..` of
+   `Lakeside Supplies Incorporated.` Should it print just one?
