@@ -623,3 +623,39 @@ test "check points at a fault in a caps-line" with scenarios {
     expect ran.stderr.ends_with("\n    caps-line \{city},\n                    ^\n")
   })
 }
+
+test "ditto marks stop the run, and swallow no address" with scenarios {
+  template = template_of([`line {name}`, `line {street}`])
+  advice = "are read as one row, but look like several. Look for a stray quote"
+  with_tool(() => {
+    expect print_rows(template, [
+      "country,name,street,note",
+      "XX,Al,1 Elm St,fragile",
+      `XX,Bo,2 Elm St,"`,
+      `XX,Cy,3 Elm St,"`,
+      "",
+    ]) == refusal("a:3: lines 3 to 4 {advice}")
+
+    expect print_rows(template, [
+      "country;note;name;street\r",
+      "XX;\"rush;Al;1 Elm St\r",
+      "XX;;Bo;2 Elm St\r",
+      "XX;tube 12\";Cy;3 Elm St\r",
+      "XX;;Di;4 Elm St\r",
+      "",
+    ]) == refusal("a:2: lines 2 to 4 {advice}")
+  })
+}
+
+test "a cell of several lines is read as one, if just one of them could be a row" with scenarios {
+  with_tool(() => {
+    ran = print_rows(template_of([`line {name}`, `line {street}`]), [
+      "country,memo,name,street,note",
+      "XX,,Al,1 Elm St,\"fragile\nring, wait, knock, leave\"",
+      "XX,\"new\ncustomer\",Bo,2 Elm St,",
+      `XX,,Cy,3 Elm St,"red, green, blue, black, white"`,
+      "",
+    ])
+    expect ran == CommandResult { stdout: "Al\n1 Elm St\n\nBo\n2 Elm St\n\nCy\n3 Elm St\n" }
+  })
+}
