@@ -16,10 +16,11 @@ const separators: List<csv.Separator> = [',', ';', '\t']
 pub data BadFile { line_number: Int, message: Text }
 
 pub fn run(templates: Templates, text: Str) -> Report {
-  // Each row after the first has one outcome, in order, unless it's blank.
+  // Each row after the first has one outcome, in order, unless it's blank, and none hides another.
   claim if succeeds {
     any file: File {
       file.is_read_from(text)
+        and (every row in file.rows { is_one_row(row.cells, file.separator, file.columns.cells) })
         and are_outcomes(result.outcomes, templates, file.columns.cells, file.rows)
     }
   }
@@ -91,6 +92,12 @@ spec fn is_header(columns: [Text], cells: [[u8]]) -> Bool {
 }
 
 spec fn as_bytes(row: [Text]) -> [[u8]] { row.map(cell => cell.bytes) }
+
+// At most one of the row's lines has enough separators for a whole row, counting those in quotes.
+spec fn is_one_row(cells: [Text], separator: u8, columns: [Text]) -> Bool {
+  lines = as_bytes(cells).join([separator]).parts('\n')
+  lines.count(line => line.count_of(separator) >= columns.size - 1) <= 1
+}
 
 spec fn are_outcomes(
   outcomes: [Outcome],

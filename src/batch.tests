@@ -1,3 +1,4 @@
+import random
 import ./template_file
 
 const templates_text = `
@@ -86,4 +87,54 @@ test "a bad header or broken quoting stops the run" {
   ]
   expect outcomes("country,Name,name") == ["1: stopped: two columns are named \"name\""]
   expect outcomes("name,zip code,country\n\"A,1,US\nB,2,US") == ["2: stopped: a quote isn't closed"]
+}
+
+// This counts the lines that a person typed, and not the rows that CSV makes of them.
+test "wherever two quotes stray, each line gets its label or the run stops" {
+  (separator, ending) = (each(",", ";", "\t"), each("\n", "\r\n"))
+  (opened, closed) = (each(0..15), each(0..15))
+  var cells: List<Text> = ["", "US", "A", "1", "", "", "US", "B", "2", "", "", "US", "C", "3", ""]
+  cells[opened].insert(0, "\"")
+  cells[closed].add("\"")
+
+  lines = cells.chunks(5).map(row => row.join(separator)).join(ending)
+  header = ["memo", "country", "name", "zip code", "note"].join(separator)
+  found = outcomes(header + ending + lines)
+  expect found.size == 3 or (found is [only] and only.contains("stopped"))
+}
+
+// A row as it's written in the file, with about as many cells as there are columns.
+fn random_row(edit rng: random.Rng, separator: Str, columns: Int) -> Text {
+  pieces: List<Str> = ["x", "\"\"", ",", ";", separator, separator, "\n", "\r\n"]
+  cells = List.filled_by(columns + rng.below(3), _ => {
+    size = rng.below(5)
+    cell = List.filled_by(size, _ => pieces[rng.below(pieces.size)]).join("")
+    if cell == "x" { cell } else { "\"{cell}\"" }
+  })
+
+  cells[min(1, cells.size - 1)..].join(separator)
+}
+
+test "a run stops at just the rows in which two lines could each be a whole row" {
+  var rng = random.new(1), stopped = 0, passed = 0
+  for _ in 0..3000 {
+    columns = 1 + rng.below(5)
+    separator = if columns == 1 { "," } else { [",", ";", "\t"][rng.below(3)] }
+    before = "\n".repeat(rng.below(3))
+    row = random_row(edit rng, separator, columns)
+    header = ["country", "a", "b", "c", "d"][..columns].join(separator)
+    found = outcomes("{header}\n{before}{row}\n")
+
+    (lines, first) = (row.split_text("\n"), before.size + 2)
+    if lines.count(line => line.count(separator) >= columns - 1) >= 2 {
+      expect found is [only]
+        and only.starts_with("{first}: stopped: lines {first} to {first + lines.size - 1} ")
+      stopped += 1
+    } else {
+      expect not found.any(one => one.contains("stopped"))
+      passed += Int(lines.size > 1)
+    }
+  }
+
+  expect stopped > 500 and passed > 500
 }
