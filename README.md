@@ -47,6 +47,18 @@ a template that prints it. Names of fields and countries match whatever their ca
 Invisible marks in pasted text aren't removed. A mark of direction, which is common in Hebrew and
 Arabic, rejects the address if it's in a value that would be printed.
 
+### Stray quotes
+A cell in quotes may run over several lines, so two stray quotes, such as ditto marks, would make one
+cell of all the addresses between them. The run stops if two or more lines of one row each hold enough
+separators for a whole row. That's one fewer than the columns, counting those inside quotes.
+
+    list.csv:3: lines 3 to 4 are read as one row, but look like several. Look for a stray quote
+
+- Lines with fewer separators can still be swallowed unnoticed, as when their empty last cells were
+  left off. The first row isn't checked, so two stray quotes that begin there can swallow addresses too.
+- A real cell of several lines stops the run if it gives two lines that many separators. Put it on one
+  line. In a file with one column, that goes for any cell of several lines.
+
 ## Templates
 One file holds all the templates, with one statement on each line. Indenting is optional, and a
 comment is a whole line that begins with `#`. A `#` after a pattern isn't a comment, so
@@ -211,6 +223,8 @@ at the text that's written to standard output. They're about runs that finish.
 **A file**
 - Each row that isn't blank gets one outcome, in order. It's printed if its country's template makes
   a label for it, and otherwise it's rejected with at least one reason.
+- No label is printed from a file in which a row after the first has two lines that each hold enough
+  separators for a whole row. (Each row is checked, and the proof is that none gets past the check.)
 - The output is exactly the labels' lines, with an empty line between labels. None is written until
   the whole file has been read. A run that gets through exits with 0 exactly if nothing was rejected.
 - Each value is the trimmed cell from its own column, and no address is printed if its template has a

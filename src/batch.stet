@@ -25,8 +25,8 @@ pub fn run(templates: Templates, text: Str) -> Report {
     }
   }
 
-  var (reader, columns) = read_header(text, choose_separator(templates, text))
-  spec separator = reader.separator_byte()
+  separator = choose_separator(templates, text)
+  var (reader, columns) = read_header(text, separator)
   spec body = csv.table_of(reader.remaining(), separator)
   spec var rows: List<Row> = []
   header_line = reader.line
@@ -39,9 +39,11 @@ pub fn run(templates: Templates, text: Str) -> Report {
       templates.get(key) is some(one) and has_columns(one, columns)
     }
 
+    invariant every row in rows { is_one_row(row.cells, separator, columns) }
     invariant are_outcomes(report.outcomes, templates, columns, rows)
 
     if not next_row(edit reader) { break }
+    check_one_row(reader.row, separator, columns, reader.line)
     spec rows = rows + [Row { cells: reader.row }]
 
     // A spreadsheet saves an empty row as a line of commas.
@@ -65,6 +67,7 @@ pub fn run(templates: Templates, text: Str) -> Report {
 
   spec file = File { separator, columns: Row { cells: columns }, rows }
   prove file.is_read_from(text)
+    and (every row in file.rows { is_one_row(row.cells, file.separator, file.columns.cells) })
     and are_outcomes(report.outcomes, templates, file.columns.cells, file.rows)
   report
 }
@@ -207,6 +210,26 @@ fn next_row(edit reader: csv.Reader) -> Bool {
 
   reader.next() catch e {
     fail BadFile { line_number: e.line, message: "{e.kind.message()}" }
+  }
+}
+
+// Two stray quotes, such as ditto marks, make one cell of all the addresses between them.
+fn check_one_row(cells: [Text], separator: csv.Separator, columns: [Text], first_line: Int) {
+  claim succeeds == is_one_row(cells, separator, columns)
+
+  if not cells.any(cell => cell.has('\n')) { return }
+
+  // These are the file's own lines, less their quotes.
+  text = cells.join("{Char(separator)}")
+  lines = text.split('\n').list()
+  if lines.count(line => line.bytes.count(byte => byte == separator) >= columns.size - 1) <= 1 {
+    return
+  }
+
+  fail BadFile {
+    line_number: first_line,
+    message: "lines {first_line} to {first_line + lines.size - 1} are read as one row,"
+      + " but look like several. Look for a stray quote",
   }
 }
 
