@@ -659,3 +659,35 @@ test "a cell of several lines is read as one, if just one of them could be a row
     expect ran == CommandResult { stdout: "Al\n1 Elm St\n\nBo\n2 Elm St\n\nCy\n3 Elm St\n" }
   })
 }
+
+test "joined lists stop the run if their columns differ" with scenarios {
+  expected = refusal("a:3: this row names columns, and the columns differ from the first row's")
+  with_tool(() => {
+    expect print_rows(template_of([`line {street} {number}[/{unit}]`]), [
+      "country,street,number,unit",
+      "XX,Ring,17,4",
+      "country,street,unit,number",
+      "XX,Ring,4,17",
+    ]) == expected
+
+    expect print_rows(template_of([`line {city}, {region}`]).replace("XX", "US, DE"), [
+      "\u{feff}region,city,country",
+      "OR,Salem,US",
+      "\u{feff}Country,City,Region",
+      "US,Dover,DE",
+    ]) == expected
+  })
+}
+
+test "a repeat of the first row is rejected, and one name isn't a row of names" with scenarios {
+  with_tool(() => {
+    ran = print_rows(template_of([`line {company}`, `line {street}`]), [
+      "country,company,street,",
+      "XX,Country,1 Elm St,",
+      "\u{feff}COUNTRY,Company,street,",
+      "XX,Acme,Street,",
+    ])
+    expect (ran.exit_code, ran.stdout) == (1, "Country\n1 Elm St\n\nAcme\nStreet\n")
+    expect ran.stderr.starts_with("a:3: rejected: there's no template for the country")
+  })
+}
