@@ -16,11 +16,12 @@ const separators: List<csv.Separator> = [',', ';', '\t']
 pub data BadFile { line_number: Int, message: Text }
 
 pub fn run(templates: Templates, text: Str) -> Report {
-  // Each row after the first has one outcome, in order, unless it's blank, and none hides another.
+  // Each row after the first has one outcome, in order, unless it's blank. None hides another, or
+  // names different columns.
   claim if succeeds {
     any file: File {
       file.is_read_from(text)
-        and (every row in file.rows { is_one_row(row.cells, file.separator, file.columns.cells) })
+        and are_sound(file.rows, file.separator, file.columns.cells)
         and are_outcomes(result.outcomes, templates, file.columns.cells, file.rows)
     }
   }
@@ -39,7 +40,7 @@ pub fn run(templates: Templates, text: Str) -> Report {
       templates.get(key) is some(one) and has_columns(one, columns)
     }
 
-    invariant every row in rows { is_one_row(row.cells, separator, columns) }
+    invariant are_sound(rows, separator, columns)
     invariant are_outcomes(report.outcomes, templates, columns, rows)
 
     if not next_row(edit reader) { break }
@@ -67,7 +68,7 @@ pub fn run(templates: Templates, text: Str) -> Report {
 
   spec file = File { separator, columns: Row { cells: columns }, rows }
   prove file.is_read_from(text)
-    and (every row in file.rows { is_one_row(row.cells, file.separator, file.columns.cells) })
+    and are_sound(file.rows, file.separator, file.columns.cells)
     and are_outcomes(report.outcomes, templates, file.columns.cells, file.rows)
   report
 }
@@ -95,6 +96,12 @@ spec fn is_header(columns: [Text], cells: [[u8]]) -> Bool {
 }
 
 spec fn as_bytes(row: [Text]) -> [[u8]] { row.map(cell => cell.bytes) }
+
+spec fn are_sound(rows: [Row], separator: u8, columns: [Text]) -> Bool {
+  every row in rows {
+    is_one_row(row.cells, separator, columns) and not names_other_columns(row.cells, columns)
+  }
+}
 
 // At most one of the row's lines has enough separators for a whole row, counting those in quotes.
 spec fn is_one_row(cells: [Text], separator: u8, columns: [Text]) -> Bool {
@@ -231,6 +238,27 @@ fn check_one_row(cells: [Text], separator: csv.Separator, columns: [Text], first
     message: "lines {first_line} to {first_line + lines.size - 1} are read as one row,"
       + " but look like several. Look for a stray quote",
   }
+}
+
+// Returns true for a row of names that isn't a repeat of the first row. It takes two names to make
+// one, since an address may have "Country" as a value.
+fn names_other_columns(cells: [Text], columns: [Text]) -> Bool {
+  if not cells.any(cell => is_country(cell)) { return false }
+
+  names: List<Text> = cells.map(cell => "{bare(unicode.name_key(cell))}")
+  first_names: List<Text> = columns.map(column => "{bare(column)}")
+  others = Set.of(first_names.filter(name => name != "" and name != country_column))
+  names != first_names and names.any(name => others.has(name))
+}
+
+// Every cell in the file gets this test, and a `name_key` for each would be slow.
+fn is_country(cell: Str) -> Bool { bare(cell).bytes.equals_no_case_ascii(country_column) }
+
+// A list that's joined to another brings its byte-order mark along, before its first name.
+fn bare(cell: Str) -> Str {
+  var name = unicode.trim(cell)
+  while name.strip_prefix("\u{feff}") is some(rest) { name = unicode.trim(rest) }
+  name
 }
 
 type Unmatched { reason: Text }

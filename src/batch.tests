@@ -138,3 +138,79 @@ test "a run stops at just the rows in which two lines could each be a whole row"
 
   expect stopped > 500 and passed > 500
 }
+
+// Ways to write one name. The last two are only for a later row.
+fn respelled(name: Str, way: Int) -> Text {
+  ways: List<Text> = [
+    "{name}",
+    unicode.upper(name),
+    " {unicode.nfd(name)}\u{a0}",
+    "\"{name}\"",
+    "\u{feff}{name}",
+    "\u{feff}\u{feff} {name}",
+  ]
+
+  ways[way]
+}
+
+test "a later row stops the run just if it names columns, and not as the first row does" {
+  first: List<Str> = ["name", "country", "zip code", "étage", ""]
+  words = first + ["US", "countryside"]
+  var rng = random.new(2), stopped = 0, repeated = 0, others = 0
+  for _ in 0..4000 {
+    // The first row, after up to three edits, or else any words at all.
+    var later = copy first
+    for _ in 0..rng.below(4) {
+      (at, word) = (rng.below(later.size), words[rng.below(words.size)])
+      match rng.below(4) {
+        0 => later.swap(at, rng.below(later.size))
+        1 => later.insert(at + rng.below(2), word)
+        2 => _ = later.remove(at)
+        else => later[at] = word
+      }
+    }
+
+    if rng.below(4) == 0 { later = List.filled_by(3, _ => words[rng.below(words.size)]) }
+    separator = [",", ";", "\t"][rng.below(3)]
+    header = first.map(name => respelled(name, rng.below(4))).join(separator)
+    row = later.map(name => respelled(name, rng.below(6))).join(separator)
+    found = outcomes([header, "A,US,1,,", row, "B,US,2,,"].join("\n").replace(",", separator))
+
+    has_other_name = later.any(name => name is "name" | "zip code" | "étage")
+    if later.has("country") and has_other_name and later != first {
+      expect found is [only]
+        and only.starts_with("3: stopped: ")
+        and only.contains("columns differ")
+      stopped += 1
+    } else if later == first {
+      expect found is ["A, 1", "B, 2", last]
+        and last.starts_with("3: rejected: there's no template")
+      repeated += 1
+    } else {
+      expect found.has("A, 1") and found.has("B, 2")
+      others += 1
+    }
+  }
+
+  expect stopped > 500 and repeated > 500 and others > 500
+}
+
+test "a repeat of the first row is no different if both have a byte-order mark inside" {
+  header = "country,name,zip code,\u{feff}note"
+  expect outcomes("{header}\nUS,A,1,\n{header}")
+    == ["A, 1", `3: rejected: there's no template for the country "country"`]
+}
+
+test "the quick test for a country cell matches names as the first row does" {
+  for code in u32(0)..0x11_0000 {
+    c = Char.of(code) else continue
+    if not "country".contains(unicode.name_key("{c}")) { continue }
+
+    for at in 0..=7 {
+      for end in at..=7 {
+        cell = "{"country"[..at]}{c}{"country"[end..]}"
+        expect (cell, is_country(cell)) == (cell, unicode.name_key(cell) == "country")
+      }
+    }
+  }
+}
