@@ -31,6 +31,7 @@
 18. Capitals change the case of letters and nothing else, and only on a `caps-line`.
 19. On a line with fields, each of the template's separators stands between two things that show.
 20. Two lines that each hold enough separators for a whole row are never read as one address.
+21. No label is printed from a file whose rows of names disagree.
 
 ## Other rules that a user would notice
 - Space around a cell is dropped, and space inside it is kept. A cell with nothing visible in it is a
@@ -44,6 +45,9 @@
 - Broken CSV quoting, or two columns with one name, stops the run.
 - A row that looks like several stops the run even if it's blank or has the wrong number of cells. Its
   lines end at LF or CR LF, and not at a CR by itself.
+- A column with no name doesn't make a later row a row of names, but it counts when the two are
+  compared. A byte-order mark is ignored before any of the names, unless a quote follows it, which is
+  broken quoting.
 - A field that has to be on the label and isn't gets a reason for each different rule that needs it.
   These come before any other reason, such as what overflowed.
 - In a reason, lines are numbered and counted as broken. A line that no breaking can fit counts as

@@ -59,6 +59,23 @@ separators for a whole row. That's one fewer than the columns, counting those in
 - A real cell of several lines stops the run if it gives two lines that many separators. Put it on one
   line. In a file with one column, that goes for any cell of several lines.
 
+### Joined lists
+A later row is a row of names if one of its cells is `country` and another is the name of another of
+the first row's columns. Names match as they do in the first row, and a byte-order mark before them is
+ignored. If its names, their order or their number differ from the first row's, the run stops, since
+the values below it would land in the wrong fields. An exact repeat is rejected as an address would be,
+and the rest is printed.
+
+    list.csv:3: this row names columns, and the columns differ from the first row's
+
+- A second list isn't noticed if it has no row of names, no `country` column, or no other name in
+  common with the first. Nor is it if `country` is run into the first list's last cell, for want of a
+  line break. Its rows are then read by the first list's columns.
+- A second list with another separator isn't noticed either, but its rows have the wrong number of
+  cells, which rejects them.
+- An address that has `Country` in one cell and a column's name, such as `Street`, in another is taken
+  for a row of names.
+
 ## Templates
 One file holds all the templates, with one statement on each line. Indenting is optional, and a
 comment is a whole line that begins with `#`. A `#` after a pattern isn't a comment, so
@@ -224,7 +241,8 @@ at the text that's written to standard output. They're about runs that finish.
 - Each row that isn't blank gets one outcome, in order. It's printed if its country's template makes
   a label for it, and otherwise it's rejected with at least one reason.
 - No label is printed from a file in which a row after the first has two lines that each hold enough
-  separators for a whole row. (Each row is checked, and the proof is that none gets past the check.)
+  separators for a whole row, or from one whose rows of names disagree. (Each row is checked for both,
+  and the proof is that none gets past the checks.)
 - The output is exactly the labels' lines, with an empty line between labels. None is written until
   the whole file has been read. A run that gets through exits with 0 exactly if nothing was rejected.
 - Each value is the trimmed cell from its own column, and no address is printed if its template has a
@@ -275,6 +293,7 @@ at the text that's written to standard output. They're about runs that finish.
 **Only tested**
 - Parsing the statements and patterns, dividing them among the countries, and a template's faults.
 - Reading the command line and the files, and choosing between commas, semicolons and tabs.
+- Telling which rows are rows of names, and whether they differ. The claim shares this with the code.
 - That a run is stopped for a faulty file and only for one, and prints nothing besides its labels.
 - Measuring width. The claims use the same function as the code.
 - That Unicode's capitals change nothing but case, which is tried on every character.

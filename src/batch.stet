@@ -45,6 +45,7 @@ pub fn run(templates: Templates, text: Str) -> Report {
 
     if not next_row(edit reader) { break }
     check_one_row(reader.row, separator, columns, reader.line)
+    check_names(reader.row, columns, reader.line)
     spec rows = rows + [Row { cells: reader.row }]
 
     // A spreadsheet saves an empty row as a line of commas.
@@ -237,6 +238,16 @@ fn check_one_row(cells: [Text], separator: csv.Separator, columns: [Text], first
     line_number: first_line,
     message: "lines {first_line} to {first_line + lines.size - 1} are read as one row,"
       + " but look like several. Look for a stray quote",
+  }
+}
+
+// If lists with different columns are joined, the later one's values land in the wrong fields.
+fn check_names(cells: [Text], columns: [Text], line_number: Int) {
+  if names_other_columns(cells, columns) {
+    fail BadFile {
+      line_number,
+      message: "this row names columns, and the columns differ from the first row's",
+    }
   }
 }
 
