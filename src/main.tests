@@ -149,6 +149,44 @@ test "the German example rejects a unit with no house number" with scenarios {
   })
 }
 
+test "the Japanese example keeps the number apart, and prints the unit" with scenarios {
+  input = """
+    country,name,company,postcode,region,city,street,number,unit
+    JP,山田,,,,千代田区,丸の内2,1-3,
+    JP,山田,,,,港区,芝2,1-3,405
+    JP,山田,,100-0005,東京都,千代田区,丸の内2,1-3,405
+    JP,山田,,,,千代田区,丸の内2,,405
+    """
+
+  with_tool(() => {
+    write_file("t", world)
+    ran = run_command("print t -", input: input)
+    expect ran.stdout.split_text("\n\n") == [
+      "千代田区丸の内2 1-3\n山田 様\nJAPAN",
+      "港区芝2 1-3 405号室\n山田 様\nJAPAN",
+      "〒100-0005\n東京都千代田区丸の内2 1-3\n405号室\n山田 様\nJAPAN\n",
+    ]
+    expect ran.stderr.starts_with(
+      `standard input:5: rejected: {unit} has a value, so {number} is required, but it's missing`
+    )
+  })
+}
+
+test "the examples reject a row that has only a name" with scenarios {
+  input = "country,name,company,region,postcode,city,street,number,unit\n"
+    + "{each("US", "DE", "JP")},Al,,,,,,,\n"
+  with_tool(() => {
+    write_file("t", world)
+    ran = run_command("print t -", input: input)
+    expect (ran.exit_code, ran.stdout) == (1, "")
+    expect ran.stderr.lines() == [
+      `standard input:2: rejected: {street} is required, but it's missing`,
+      `standard input:2: rejected: {city} is required, but it's missing`,
+      "0 labels printed, 1 address rejected",
+    ]
+  })
+}
+
 test "the examples never give two different doors one label" with scenarios {
   country = each("US", "DE")
   var input = "country,name,company,region,postcode,city,street,number,unit\n"
