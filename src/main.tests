@@ -187,20 +187,44 @@ test "the examples reject a row that has only a name" with scenarios {
   })
 }
 
+// Every sample's country, so that one that's added later is tried too.
+fn sample_countries() -> List<Text> {
+  template_file.parse(world.utf8() else panic("the samples are UTF-8")).keys()
+}
+
 test "the examples never give two different doors one label" with scenarios {
-  country = each("US", "DE")
+  country = each(sample_countries())
   var input = "country,name,company,region,postcode,city,street,number,unit\n"
-  for street in ["", "Elm"] {
-    for number in ["", "4", "17"] {
-      for unit in ["", "4", "17"] { input.add("{country},Al,,,,,{street},{number},{unit}\n") }
+  for street in ["", "Elm", "Elm1", "丸の内", "丸の内1"] {
+    for number in ["", "4", "7", "17"] {
+      for unit in ["", "4", "17"] { input.add("{country},Al,,,,Ulm,{street},{number},{unit}\n") }
     }
   }
 
   with_tool(() => {
     write_file("t", world)
     labels = run_command("print t -", input: input).stdout.trim().split_text("\n\n")
-    expect labels.size > 10
+    expect labels.size >= 40
     expect labels.filter(label => labels.count(other => other == label) > 1) == []
+  })
+}
+
+test "an example's label has a street, a city and every part of the door" with scenarios {
+  country = each(sample_countries())
+  (street, city) = (each("", "Elm"), each("", "ULM"))
+  (number, unit) = (each("", "17"), each("", "405"))
+  input = "country,name,company,region,postcode,city,street,number,unit\n"
+    + "{country},Al,,,,{city},{street},{number},{unit}\n"
+  with_tool(() => {
+    write_file("t", world)
+    ran = run_command("print t -", input: input)
+    if street == "" or city == "" {
+      expect (ran.exit_code, ran.stdout) == (1, "")
+    } else if ran.exit_code == 0 {
+      expect [street, city, number, unit].all(value => ran.stdout.contains(value))
+    } else {
+      expect number == "" and unit != ""
+    }
   })
 }
 
