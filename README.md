@@ -91,6 +91,7 @@ comment is a whole line that begins with `#`. A `#` after a pattern isn't a comm
       wrap company
       break before unit, region
       protect name, postcode
+      require street, city
       abbreviate Boulevard to Blvd in street
       abbreviate North to N in street
 
@@ -157,10 +158,10 @@ The German sample's `caps-line {postcode} {city}` gives `60327 FRANKFURT AM MAIN
 - A field that's also on an ordinary `line` keeps its case there.
 
 ### Fields that have to be on the label
-Any field may be missing unless the template requires it. So the US template above prints a row with
-only a name as just the name, and `require street, city` would reject it. A field that has a value,
-but is left out with its group, isn't on the label. A template may have several `require` statements,
-anywhere in it, and all apply. Requiring a field doesn't protect it.
+Any field may be missing unless the template requires it. So each sample has `require street, city`,
+without which a row with only a name would be printed. A field that has a value, but is left out with
+its group, isn't on the label. A template may have several `require` statements, anywhere in it, and
+all apply. Requiring a field doesn't protect it.
 
 The German sample has these two statements:
 

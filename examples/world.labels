@@ -10,6 +10,7 @@ country US, USA, "United States"
   wrap company
   break before unit, region
   protect name, postcode
+  require street, city
   abbreviate Boulevard to Blvd in street
   abbreviate Street to St in street
   abbreviate North to N in street
@@ -25,6 +26,7 @@ country DE, Germany, Deutschland
   line GERMANY
   wrap company
   protect name, postcode
+  require street, city
   require number if unit
   abbreviate Straße to Str.
   abbreviate *straße to str.
@@ -34,9 +36,12 @@ country JP, Japan
   max-width 28
   max-lines 5
   line [〒{postcode}]
-  line {region}{city}{street}{number}
+  line {region}{city}{street} {number}[ {unit}号室]
   line {company}
   line [{name} 様]
   line JAPAN
+  break before unit
   protect name, postcode
+  require street, city
+  require number if unit
   abbreviate *株式会社* to (株) in company

@@ -116,7 +116,7 @@ test "the example in README.md" with scenarios {
       "Ann North\n1200 North Lakeshore Blvd\nChicago, IL 60610",
       "Smith, Jones & Co.\n5 Elm Street, Apt 2B\nSalem, 97301",
       "Jürgen Groß\nFriedrich-Ebert-Str. 17\n60327 FRANKFURT AM MAIN\nGERMANY",
-      "〒100-0005\n東京都千代田区丸の内1-2-3\n(株)さくら国際物流サービス\n山田 太郎 様\nJAPAN",
+      "〒100-0005\n東京都千代田区丸の内 1-2-3\n(株)さくら国際物流サービス\n山田 太郎 様\nJAPAN",
       "Bo Li\n9 Main Street\nRancho Santa Margarita\nCA 92688-1234\n",
     ]
     expect ran.stderr.starts_with("a:7: rejected: the label has 5 lines, and US allows 4\n")
