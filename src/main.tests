@@ -753,3 +753,20 @@ test "a repeat of the first row is rejected, and one name isn't a row of names" 
     expect ran.stderr.starts_with("a:3: rejected: there's no template for the country")
   })
 }
+
+test "damaged text rejects an address, if it would be printed" with scenarios {
+  template = template_of([`line {name}`, `line [{company} {team}]`, `caps-line {postcode} {city}`])
+  with_tool(() => {
+    ran = print_rows(template, [
+      "country,name,company,team,postcode,city,note",
+      "XX,Eva Roth,,,50667,K\u{fffd}ln,",
+      "XX,Jan Roth,,,50667,Köln,T\u{fffd}r 2",
+      "XX,Uta Roth,M\u{fffd}ller,,10115,Berlin,",
+    ])
+    expect (ran.exit_code, ran.stdout) == (1, "Jan Roth\n50667 KÖLN\n\nUta Roth\n10115 BERLIN\n")
+    expect ran.stderr.lines() == [
+      `a:2: rejected: in {city}, the text is damaged: U+FFFD stands for a character that was lost`,
+      "2 labels printed, 1 address rejected",
+    ]
+  })
+}
