@@ -34,6 +34,13 @@ pub fn make(template: Template, address: Address) -> Label {
     every line in result.lines { keeps_protected_fields(line, template, address) }
   }
 
+  // No value is printed with U+FFFD in it, or in a form that was made from such a value.
+  claim if succeeds {
+    every name: Text {
+      not (prints_field(result.lines, name) and is_damaged(address, name))
+    }
+  }
+
   // What's on either side of each of the template's separators can be seen.
   claim if succeeds {
     every line in result.lines { fitting.is_presentable(line, template) }
@@ -308,6 +315,10 @@ spec fn prints_value(lines: [Line], name: Text, value: Text) -> Bool {
 
 spec fn wants_field(template: Template, address: Address, name: Text) -> Bool {
   any pattern in template.patterns { layout.is_wanted(pattern, address, name) }
+}
+
+spec fn is_damaged(address: Address, name: Text) -> Bool {
+  address.values.get(name) is some(value) and value.contains("\u{fffd}")
 }
 
 spec fn keeps_protected_fields(line: Line, template: Template, address: Address) -> Bool {

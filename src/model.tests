@@ -46,6 +46,7 @@ table Word | text: Str {
   trailing | "Westham \u{200b}"
   leading  | "\u{200b}  Southam"
   sharp    | "Großstraße"
+  damaged  | "K\u{fffd}ln"
 }
 
 table Rule | long: Str      | short: Str {
@@ -190,7 +191,7 @@ fn Case.cell(self, field: Field) -> Text {
 // These only know the characters in the tables above.
 fn width(text: Str) -> Int {
   text.char_list().sum(c => {
-    if c is '\u{308}' | '\u{200b}' { 0 } else if Int(c) >= 0x3000 { 2 } else { 1 }
+    if c is '\u{308}' | '\u{200b}' { 0 } else if 0x3000 <= Int(c) < 0xfffd { 2 } else { 1 }
   })
 }
 
@@ -375,6 +376,14 @@ fn Case.verdict(self) -> Verdict {
 
   fields = lines.flat_map(((_, printed)) => printed.fields)
   var reasons = @omissions(fields.map(((field, _)) => field))
+  for field in Set.of(fields.map(((field, _)) => field)) {
+    if @values[Int(field)].has(:damaged) {
+      reasons.push(
+        "in \{{field.name}}, the text is damaged: U+FFFD stands for a character that was lost"
+      )
+    }
+  }
+
   if fields.is_empty() {
     return :rejection(reasons + ["it has no value that the template for XX prints"])
   }
@@ -548,7 +557,7 @@ test "thousands of busy cases match the model" {
   }
 
   expect plain > 100 and needed.size > 100 and Rule.all.all(rule => needed.has(rule))
-  for kind in ["no value", "a tab", "the label has", "columns wide"] {
+  for kind in ["no value", "a tab", "damaged", "the label has", "columns wide"] {
     expect reasons.count(reason => reason.contains(kind)) > 100
   }
 
