@@ -32,6 +32,7 @@
 19. On a line with fields, each of the template's separators stands between two things that show.
 20. Two lines that each hold enough separators for a whole row are never read as one address.
 21. No label is printed from a file whose rows of names disagree.
+22. No printed value holds U+FFFD that came from the address.
 
 ## Other rules that a user would notice
 - Space around a cell is dropped, and space inside it is kept. A cell with nothing visible in it is a
@@ -50,6 +51,8 @@
   broken quoting.
 - A field that has to be on the label and isn't gets a reason for each different rule that needs it.
   These come before any other reason, such as what overflowed.
+- Each damaged field gets one reason, which comes next and hides no other. A value counts as it was
+  given, even if an abbreviation would replace its U+FFFD. One in the template is printed.
 - In a reason, lines are numbered and counted as broken. A line that no breaking can fit counts as
   one, and its stretches are shown as they are after every abbreviation.
 - If no stretch is too wide, but each way to fit a line would leave an invisible word from the middle

@@ -47,6 +47,10 @@ a template that prints it. Names of fields and countries match whatever their ca
 Invisible marks in pasted text aren't removed. A mark of direction, which is common in Hebrew and
 Arabic, rejects the address if it's in a value that would be printed.
 
+A list that once went through the wrong encoding may have U+FFFD in place of its accented letters. That
+rejects the address too, as damaged text, if it's in a value that would be printed. Other garbling,
+such as `KÃ¶ln` or `K?ln`, isn't noticed.
+
 ### Stray quotes
 A cell in quotes may run over several lines, so two stray quotes, such as ditto marks, would make one
 cell of all the addresses between them. The run stops if two or more lines of one row each hold enough
@@ -257,12 +261,13 @@ at the text that's written to standard output. They're about runs that finish.
   gets past the checks.)
 - It has each field that its template requires of that address, and each value that the address has
   for a protected field. (Each address is checked for these too.)
+- No value on it has U+FFFD in the address. (Each address is checked for this too.)
 - It's the label that the template would make without its requirements.
 - If the template would make a label without `wrap` and `break before`, it makes that one with them.
 - Once a row has its template, it's rejected only if it still overflows after fitting, has an
-  unprintable character in a field that would be printed, has no field to print, or would lack a
-  required field or a protected value. The rejection holds every field that it would lack, and why
-  that's needed, whatever else is wrong.
+  unprintable character or U+FFFD in a field that would be printed, has no field to print, or would
+  lack a required field or a protected value. Whatever else is wrong, the rejection holds every damaged
+  field that would be printed, and every field that it would lack, with why that's needed.
 - Before any breaking, its lines are the template's, in order, less those that have fields and print
   none. Each has the fields and fixed text of its complete groups, in order, and nothing from the
   others.

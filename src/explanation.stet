@@ -11,9 +11,11 @@ import ./template { Template }
 pub fn explain(rejection: Rejection, template: Template) -> List<Text> {
   claim result.size
     == rejection.omissions.size
+      + rejection.damaged_fields.size
       + if rejection.defect is some(defect) { explain_defect(defect, template).size } else { 0 }
 
   var reasons = rejection.omissions.map(omission => explain_omission(omission))
+  reasons.append(rejection.damaged_fields.map(field => explain_damage(field)))
   if rejection.defect is some(defect) { reasons.append(explain_defect(defect, template)) }
   reasons
 }
@@ -33,6 +35,10 @@ fn explain_omission(omission: Omission) -> Text {
   }
 
   "{need}, but it's {absence}"
+}
+
+fn explain_damage(field: Str) -> Text {
+  "in \{{field}}, the text is damaged: U+FFFD stands for a character that was lost"
 }
 
 fn explain_defect(defect: Defect, template: Template) -> List<Text> {

@@ -16,8 +16,8 @@ pub type Label { pub readonly lines: List<Line> }
   // No line is blank, or has a control character.
   claim every line in @lines { characters.is_legible(line.joined()) }
 
-// It has omissions, a defect or both, so that neither hides the other.
-pub data Rejection { omissions: List<Omission>, defect: Defect? }
+// It has at least one of the three, and none hides another.
+pub data Rejection { omissions: List<Omission>, damaged_fields: List<Text>, defect: Defect? }
 
 pub type Defect =
   | overflow(List<Line>)  // The fitted lines, of which some are too wide or too many.
@@ -113,22 +113,38 @@ pub fn make(template: Template, address: Address) -> Label {
     }
   }
 
-  claim if fails Rejection { omissions, defect: none } { omissions.size > 0 }
+  // It also names just the damaged values that would be.
+  claim if fails Rejection { damaged_fields, .. } {
+    every name: Text {
+      damaged_fields.has(name)
+        == (wants_field(template, address, name) and is_damaged(address, name))
+    }
+  }
+
+  claim if fails Rejection { omissions, damaged_fields, defect: none } {
+    omissions.size > 0 or damaged_fields.size > 0
+  }
 
   full_lines = fill_all(template, address)
   omissions = omission.find_all(full_lines, template, address)
-  if not full_lines.any(line => line.has_value()) { fail Rejection { omissions, defect: :empty } }
+  damaged_fields = find_damaged(full_lines)
+  if not full_lines.any(line => line.has_value()) {
+    fail Rejection { omissions, damaged_fields, defect: :empty }
+  }
+
   if find_unprintable(full_lines) is some((name, c)) {
-    fail Rejection { omissions, defect: :unprintable(name, c) }
+    fail Rejection { omissions, damaged_fields, defect: :unprintable(name, c) }
   }
 
   prove every line in full_lines { fitting.is_neat(line) }
   lines = fit_all(full_lines, template)
   if lines.size > template.max_lines or not lines.all(line => fits(line, template)) {
-    fail Rejection { omissions, defect: :overflow(lines) }
+    fail Rejection { omissions, damaged_fields, defect: :overflow(lines) }
   }
 
-  if not omissions.is_empty() { fail Rejection { omissions, defect: none } }
+  if not (omissions.is_empty() and damaged_fields.is_empty()) {
+    fail Rejection { omissions, damaged_fields, defect: none }
+  }
 
   prove every name in template.protected {
     prints_field(full_lines, name) or not omission.is_needed(template, address, name, :protected)
@@ -165,7 +181,8 @@ pub proof fn requiring_only_rejects(template: Template, address: Address) {
       if omission.is_needed(lenient, address, name, need) { wants_field(lenient, address, name) }
     }
 
-    if make(lenient, address) fails Rejection { omissions, defect: none } {
+    if make(lenient, address) fails Rejection { omissions, damaged_fields, defect: none } {
+      if damaged_fields.first() is some(name) { prove is_damaged(address, name) }
       spec first = omissions[0]
       prove omission.is_needed(lenient, address, first.field, first.need)
     }
@@ -352,4 +369,24 @@ fn find_unprintable(lines: [Line]) -> (Text, Char)? {
   }
 
   none
+}
+
+// A program that reads text in the wrong encoding puts U+FFFD in place of what it can't read.
+fn find_damaged(lines: [Line]) -> List<Text> {
+  claim every name: Text {
+    result.has(name) == any line in lines {
+      any span in line.spans {
+        span.source == :field(name) and span.text.contains("\u{fffd}")
+      }
+    }
+  }
+
+  var names = List<Text>()
+  for line in lines {
+    for span in line.spans {
+      if span.source is :field(name) and span.text.contains("\u{fffd}") { names.push_unique(name) }
+    }
+  }
+
+  names
 }

@@ -59,6 +59,23 @@ test "a control character in a printed value is refused" {
   expect outcome(["max-width 6", "max-lines 1", `line {a}`], "a", "b\nc") == "a"
 }
 
+test "each damaged field gets one reason, and hides no other" {
+  damage = "the text is damaged: U+FFFD stands for a character that was lost"
+  statements: List<Str> = [roomy, `line {b} {a}`, `line {b} {c}`, "require c"]
+  expect outcome(statements, "\u{fffd}\tx", "\u{fffd}").lines() == [
+    `{c} is required, but it's missing`,
+    "in \{b}, {damage}",
+    "in \{a}, {damage}",
+    `in {a}, a tab can't be printed on a label`,
+  ]
+}
+
+test "U+FFFD counts in the value as it was given, and not in the template" {
+  start = "max-width 6\nmax-lines 2\nline \{a}\nline \u{fffd}"
+  expect outcome([start, "abbreviate Straße to S\u{fffd}"], "Straße 1") == "S\u{fffd} 1\n\u{fffd}"
+  expect outcome([start, "abbreviate Stra\u{fffd}e to Str"], "Stra\u{fffd}e 1").contains("damaged")
+}
+
 test "a label of nothing but fixed text is refused" {
   expect outcome(["max-width 6", "max-lines 2", `line {a}`, "line USA"], "")
     == "it has no value that the template for XX prints"

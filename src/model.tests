@@ -544,7 +544,7 @@ fn random_case(edit rng: random.Rng) -> Case {
 test "thousands of busy cases match the model" {
   set_time_limit(120s)
   var rng = random.new(1), plain = 0, reasons = List<Text>(), needed = List<Rule>()
-  for _ in 0..6000 {
+  for _ in 0..7000 {
     case = random_case(edit rng)
     expect_match(case)
     match case.verdict() {
