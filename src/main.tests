@@ -770,3 +770,25 @@ test "damaged text rejects an address, if it would be printed" with scenarios {
     ]
   })
 }
+
+test "a short form doesn't double a full stop, and is measured as it's printed" with scenarios {
+  template = template_of(
+    [`line {company}`, "abbreviate Incorporated to Inc.", "abbreviate Limited to Ltd"],
+    max_width: 22,
+  )
+  with_tool(() => {
+    ran = print_rows(template, [
+      "country,company",
+      "XX,Lakeside Supplies Incorporated.",
+      "XX,Lakeside Supplies Incorporated",
+      "XX,HARBOR TOOLS INCORPORATED.",
+      "XX,Harbor Tools Incorporated...",
+      "XX,Lakeside Supplies Limited.",
+      "XX,Acme Incorporated.",
+    ])
+    expect ran == CommandResult {
+      stdout: "Lakeside Supplies Inc.\n\nLakeside Supplies Inc.\n\nHARBOR TOOLS INC.\n\n"
+        + "Harbor Tools Inc...\n\nLakeside Supplies Ltd.\n\nAcme Incorporated.\n",
+    }
+  })
+}
