@@ -88,6 +88,7 @@ pub fn Abbreviation.apply(self, text: Str) -> Text {
 }
 
 // The graphemes from `at` on, with the short form for each match, and all the others as they were.
+// Where a short form's full stop would meet the value's, only the value's is there.
 spec fn Abbreviation.rewritten(self, graphemes: [Str], at: Int) -> [u8] {
   decreases graphemes.size - at
 
@@ -96,7 +97,8 @@ spec fn Abbreviation.rewritten(self, graphemes: [Str], at: Int) -> [u8] {
 
   end = at + @keys.size
   form = if @takes_capitals(graphemes[at..end]) { @capitals } else { @short }
-  form.bytes + @rewritten(graphemes, end)
+  is_doubled = form.ends_with(".") and end < graphemes.size and graphemes[end].starts_with(".")
+  form.bytes[..form.size - Int(is_doubled)] + @rewritten(graphemes, end)
 }
 
 spec fn Abbreviation.matches(self, graphemes: [Str], at: Int) -> Bool {

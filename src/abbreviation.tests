@@ -109,3 +109,18 @@ test "part of a word is abbreviated only where a star allows it" {
   expect applied("{left}{long}{right}", short, "{before.text}{long}{after.text}")
     == "{before.text}{if is_allowed { short } else { long }}{after.text}"
 }
+
+test "abbreviating neither doubles a full stop nor loses one of the value's" {
+  (long, short) = each(("Limited", "Ltd."), ("Limited", "Ltd"), ("*ted", "."), ("am Main", "a.M."))
+  after = each("", ".", "...", ". Co", ".,", " .", ",.", ".\u{301}")
+  is_in_capitals = each(false, true)
+  cased = [long.trim_prefix("*"), short].map(text => {
+    if is_in_capitals { text.upper_ascii() } else { "{text}" }
+  })
+
+  value = "{cased[0]}{after}"
+  made = applied(long, short, value)
+  expect made.count("..") == value.count("..")
+  expect made.ends_with(after) and made.starts_with(cased[1])
+  expect applied(long, short, "{value} {value}") == "{made} {made}"
+}

@@ -46,6 +46,7 @@ table Word | text: Str {
   trailing | "Westham \u{200b}"
   leading  | "\u{200b}  Southam"
   sharp    | "Großstraße"
+  stopped  | "Highstreet."
   damaged  | "K\u{fffd}ln"
 }
 
@@ -201,7 +202,7 @@ fn ModelLine.cased(self, text: Str) -> Text {
   if @is_in_capitals { text.upper_ascii().replace("ß", "SS") } else { text }
 }
 
-fn is_word_edge(beyond: u8?) -> Bool { beyond is none | some(' ' | ',' | '\'') }
+fn is_word_edge(beyond: u8?) -> Bool { beyond is none | some(' ' | ',' | '.' | '\'') }
 
 fn is_word_end(rest: [u8]) -> Bool {
   is_word_edge(rest.first()) and not (rest is ['\'', next, ..] and next.is_letter())
@@ -221,6 +222,7 @@ fn Rule.applied(self, text: Str) -> Text {
     if is_match {
       is_in_capitals = text.bytes[at..end] == long.upper_ascii().bytes
       out.extend(if is_in_capitals { @short.upper_ascii() } else { "{@short}" })
+      if @short.ends_with(".") and text.get(end) == '.' { _ = out.pop() }
       at = end
     } else {
       out.push(text[at])
