@@ -66,6 +66,8 @@
 - A long form that itself ends with an apostrophe, such as `Sant'`, matches before a letter.
 - A match in capitals gets the short form as it's written if the long form has no small letters, or
   if capitals would save no room.
+- Only `.` counts as a full stop after a short form, and only in the same value, as earlier
+  abbreviations left it. One in fixed text or the next field is printed beside the short form's.
 - Accents count when names and abbreviations are matched. ß doesn't match SS, and Turkish İ and ı
   don't match i and I, so those spellings need a name or an abbreviation of their own.
 - A vowel sign that's drawn on both sides of its consonant, as in Bengali or Tamil, takes two columns

@@ -197,6 +197,10 @@ A word doesn't end at an apostrophe (' or ’) that has a letter straight after 
 match in `North's`, though `North*` does. It still matches in `'North'`. A word may begin after an
 apostrophe, so `Avenue` matches in `l'Avenue`.
 
+If SHORT ends with a full stop, and the value has one straight after the match, SHORT's is left off.
+So `abbreviate Incorporated to Inc.` makes `Acme Inc.` of `Acme Incorporated.`, and the line is
+measured that way.
+
 A full stop ends a word, so `abbreviate St. to St` makes `StJohn` of `St.John`. A soft hyphen inside
 a word blocks its match.
 
@@ -282,7 +286,8 @@ at the text that's written to standard output. They're about runs that finish.
   line gets it.
 - Each line gets the template's abbreviations in order, and none once it fits on the number of lines
   that it's printed on. Each is applied to the fields that it's for. It puts the short form, as written
-  or in capitals, in place of each match, and keeps the rest of the value byte for byte.
+  or in capitals, in place of each match, less its last full stop if the value has one next. It keeps
+  the rest of the value byte for byte.
 
 **A broken line**
 - It breaks only where its template allows. It loses nothing but the separator or the spaces at each

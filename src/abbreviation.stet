@@ -76,7 +76,9 @@ pub fn Abbreviation.apply(self, text: Str) -> Text {
 
     prove is_match == @matches(graphemes, at)
     if is_match {
-      shortened.add(if @takes_capitals(graphemes[at..end]) { @capitals } else { @short })
+      form = if @takes_capitals(graphemes[at..end]) { @capitals } else { @short }
+      has_full_stop = graphemes.get(end) is some(next) and next.starts_with(".")
+      shortened.add(if has_full_stop { form.trim_suffix(".") } else { form })
       at = end
     } else {
       shortened.add(graphemes[at])
@@ -88,7 +90,6 @@ pub fn Abbreviation.apply(self, text: Str) -> Text {
 }
 
 // The graphemes from `at` on, with the short form for each match, and all the others as they were.
-// Where a short form's full stop would meet the value's, only the value's is there.
 spec fn Abbreviation.rewritten(self, graphemes: [Str], at: Int) -> [u8] {
   decreases graphemes.size - at
 
@@ -97,8 +98,13 @@ spec fn Abbreviation.rewritten(self, graphemes: [Str], at: Int) -> [u8] {
 
   end = at + @keys.size
   form = if @takes_capitals(graphemes[at..end]) { @capitals } else { @short }
-  is_doubled = form.ends_with(".") and end < graphemes.size and graphemes[end].starts_with(".")
-  form.bytes[..form.size - Int(is_doubled)] + @rewritten(graphemes, end)
+  written(form, graphemes, end) + @rewritten(graphemes, end)
+}
+
+// Where a short form's full stop would meet the value's, only the value's is there.
+spec fn written(form: Str, graphemes: [Str], end: Int) -> [u8] {
+  is_doubled = form.ends_with(".") and graphemes.get(end) is some(next) and next.starts_with(".")
+  if is_doubled { form.bytes[..form.size - 1] } else { form.bytes }
 }
 
 spec fn Abbreviation.matches(self, graphemes: [Str], at: Int) -> Bool {
@@ -131,12 +137,31 @@ proof fn rewriting_keeps_legible(rule: Abbreviation, graphemes: [Str], at: Int) 
     if rule.matches(graphemes, at) {
       end = at + rule.keys.size
       rewriting_keeps_legible(rule, graphemes, end)
-      characters.added_text(rule.short, rule.rewritten(graphemes, end))
-      characters.added_text(rule.capitals, rule.rewritten(graphemes, end))
+      form_keeps_legible(rule.short, graphemes, end, rule.rewritten(graphemes, end))
+      form_keeps_legible(rule.capitals, graphemes, end, rule.rewritten(graphemes, end))
     } else {
       rewriting_keeps_legible(rule, graphemes, at + 1)
       characters.added_text(graphemes[at], rule.rewritten(graphemes, at + 1))
     }
+  }
+}
+
+// A short form may be only a full stop, but if that's left off, the value's own one shows.
+proof fn form_keeps_legible(form: Str, graphemes: [Str], end: Int, rest: [u8]) {
+  require characters.is_legible(form), is_utf8(rest)
+
+  spec text = written(form, graphemes, end) + rest
+  claim is_utf8(text)
+  claim characters.is_printable(text) == characters.is_printable(rest)
+  claim if characters.shows(rest) { characters.shows(text) }
+  claim characters.shows(text) or (graphemes.get(end) is some(next) and characters.shows(next))
+
+  characters.added_text(form, rest)
+  if form.ends_with(".") and graphemes.get(end) is some(next) {
+    utf8_chars_cut(form, form.size - 1)
+    characters.added_text(form.bytes[..form.size - 1], ".")
+    characters.added_text(form.bytes[..form.size - 1], rest)
+    characters.full_stop_shows(next)
   }
 }
 

@@ -124,3 +124,10 @@ test "abbreviating neither doubles a full stop nor loses one of the value's" {
   expect made.ends_with(after) and made.starts_with(cased[1])
   expect applied(long, short, "{value} {value}") == "{made} {made}"
 }
+
+test "only the short form's last full stop is left off, and only for one straight after it" {
+  expect applied("Limited", "L..", "Limited.") == "L.."
+  expect applied("Limited", ".", "Limited.") == "."
+  expect applied("Corp.", "Co.", "Corp. Corp..") == "Co. Co."
+  expect applied("Limited", "Ltd.", "Limited。 Limited…") == "Ltd.。 Ltd.…"
+}

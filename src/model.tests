@@ -546,7 +546,7 @@ fn random_case(edit rng: random.Rng) -> Case {
 test "thousands of busy cases match the model" {
   set_time_limit(120s)
   var rng = random.new(1), plain = 0, reasons = List<Text>(), needed = List<Rule>()
-  for _ in 0..7000 {
+  for _ in 0..8000 {
     case = random_case(edit rng)
     expect_match(case)
     match case.verdict() {
