@@ -1,10 +1,9 @@
 # Notes
 
 ## Open questions
-- Should a `caps-line` put a protected value in capitals? The ticket asks for all values in capitals,
-  but doesn't mention `protect`, and rule 3 says that a protected value is printed exactly as it was
-  given. So for now it keeps its case: with `protect postcode`, `caps-line {city} {postcode}` gives
-  `LONDON sw1a 1aa`. Leaving the field unprotected gets it capitals.
+- Should the Japanese sample allow a sixth line? Its unit may move down a line, but it still has
+  `max-lines 5`, since the ticket names no other. So an address with a postcode, a company and a name
+  is rejected if its unit has to move.
 
 ## Rules that must always hold
 1. No label is wider or longer than its template allows.
@@ -28,7 +27,8 @@
 16. An address is rejected for overflow only if no allowed breaks, at any stage of its abbreviations,
     would make it fit.
 17. `wrap` and `break before` never change a label that would be printed without them.
-18. Capitals change the case of letters and nothing else, and only on a `caps-line`.
+18. Capitals change the case of letters and nothing else, and only on a `caps-line`. A protected value
+    keeps its case there.
 19. On a line with fields, each of the template's separators stands between two things that show.
 20. Two lines that each hold enough separators for a whole row are never read as one address.
 21. No label is printed from a file whose rows of names disagree.

@@ -44,6 +44,12 @@ semicolons or tabs. The first row names the columns, and the `country` column ch
 template. An empty cell is a missing field. A field with no column stops the run, if any address uses
 a template that prints it. Names of fields and countries match whatever their case.
 
+- A column that a row's template doesn't print is ignored, with no warning, even if it has a value and
+  another country's template prints it.
+- A file that's cut short in its last cell can't be told from a whole one, so a postcode that has lost
+  its end is printed that way.
+- An unquoted cell with a quote in it stops the run. Write `tube 12"` as `"tube 12"""`.
+
 Invisible marks in pasted text aren't removed. A mark of direction, which is common in Hebrew and
 Arabic, rejects the address if it's in a value that would be printed.
 
@@ -146,6 +152,10 @@ colon is a heading, and keeps the separator that's written after it.
 | `{city}, {region} {postcode}` | region | `Salem, 97301` |
 | `{postcode}-{extra} {city}` | extra | `97301 Salem` |
 | `Attn: {contact}, {team}` | contact | `Attn: Sales` |
+| `{first} & {partner} {surname}` | partner | `Ann & Lee` |
+
+Since `&` is a separator, the last of these reads as two people. Write `{first}[ & {partner}] {surname}`,
+which gives `Ann Lee`.
 
 ### Capitals
 `caps-line` works wherever `line` does, and prints its values, fixed text and short forms in capitals.
@@ -195,7 +205,8 @@ at either end lets it be part of a word, so `abbreviate *straße to str.` makes 
 
 A word doesn't end at an apostrophe (' or ’) that has a letter straight after it, so `North` doesn't
 match in `North's`, though `North*` does. It still matches in `'North'`. A word may begin after an
-apostrophe, so `Avenue` matches in `l'Avenue`.
+apostrophe, so `Avenue` matches in `l'Avenue`. Only ' and ’ are apostrophes, so `North` does match in a
+mistyped `North´s` or `North‘s`.
 
 If SHORT ends with a full stop, and the value has one straight after the match, SHORT's is left off.
 So `abbreviate Incorporated to Inc.` makes `Acme Inc.` of `Acme Incorporated.`, and the line is

@@ -792,3 +792,19 @@ test "a short form doesn't double a full stop, and is measured as it's printed" 
     }
   })
 }
+
+test "the limits that README.md warns of" with scenarios {
+  with_tool(() => {
+    couple: List<Str> = ["country,first,partner,surname,note", `XX,Ann,,Lee,"tube 12"""`]
+    expect print_rows(template_of([`line {first} & {partner} {surname}`]), couple)
+      == CommandResult { stdout: "Ann & Lee\n" }
+    expect print_rows(template_of([`line {first}[ & {partner}] {surname}`]), couple)
+      == CommandResult { stdout: "Ann Lee\n" }
+
+    template = template_of([`line {street}`, "abbreviate North to N"], max_width: 6)
+    expect print_rows(template, ["country,street", "XX,North´s", "XX,North‘s"])
+      == CommandResult { stdout: "N´s\n\nN‘s\n" }
+    ran = print_rows(template, ["country,street,note", "XX,Elm,", `XX,Oak,tube 12"`])
+    expect (ran.exit_code, ran.stdout) == (2, "")
+  })
+}
