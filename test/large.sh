@@ -80,3 +80,19 @@ code=0
 timeout 10 "$PROGRAM" print capitals hollow > out 2> err || code=$?
 [ "$code" = 1 ]
 [ "$(grep -c '^  this stretch is 10000[34] columns wide' err)" = 2 ]
+
+# A fault in the last row of a long list still stops every label.
+{ cat many; echo 'country,street,name,zip'; } > joined
+code=0
+"$PROGRAM" print templates joined > out 2> err || code=$?
+[ "$code" = 2 ]
+[ ! -s out ]
+grep -q '^joined:100002: .* the columns differ' err
+
+# These two quotes make one cell of the whole list.
+sed '2s/,1$/,"1/; $s/$/"/' many > swallowed
+code=0
+timeout 10 "$PROGRAM" print templates swallowed > out 2> err || code=$?
+[ "$code" = 2 ]
+[ ! -s out ]
+grep -q '^swallowed:2: lines 2 to 100001 .* stray quote' err
