@@ -81,8 +81,8 @@ and the rest is printed.
 - A second list isn't noticed if it has no row of names, no `country` column, or no other name in
   common with the first. Nor is it if `country` is run into the first list's last cell, for want of a
   line break. Its rows are then read by the first list's columns.
-- A second list with another separator isn't noticed either, but its rows have the wrong number of
-  cells, which rejects them.
+- A second list with another separator isn't noticed either, but its rows are rejected for having the
+  wrong number of cells, or stop the run if they have quotes.
 - An address that has `Country` in one cell and a column's name, such as `Street`, in another is taken
   for a row of names.
 
