@@ -157,11 +157,9 @@ proof fn form_keeps_legible(form: Str, graphemes: [Str], end: Int, rest: [u8]) {
   claim characters.shows(text) or (graphemes.get(end) is some(next) and characters.shows(next))
 
   characters.added_text(form, rest)
-  if form.ends_with(".") and graphemes.get(end) is some(next) {
-    utf8_chars_cut(form, form.size - 1)
+  if form.ends_with(".") {
     characters.added_text(form.bytes[..form.size - 1], ".")
     characters.added_text(form.bytes[..form.size - 1], rest)
-    characters.full_stop_shows(next)
   }
 }
 

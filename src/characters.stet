@@ -94,12 +94,6 @@ pub proof fn joined_text(parts: [Str]) {
   }
 }
 
-pub proof fn full_stop_shows(text: Str) {
-  claim if text.starts_with(".") { shows(text) }
-
-  if text.strip_prefix(".") is some(rest) { added_text(".", rest) }
-}
-
 pub proof fn is_one_line(text: Str) {
   require is_printable(text)
 

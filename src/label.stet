@@ -155,12 +155,6 @@ pub fn make(template: Template, address: Address) -> Label {
       or not omission.is_needed(template, address, one.field, :required(one.condition))
   }
 
-  prove every line in full_lines {
-    every span in line.spans {
-      if span.source is :field(name) { prints_field(lines, name) }
-    }
-  }
-
   Label { lines }
 }
 
