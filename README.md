@@ -276,7 +276,7 @@ at the text that's written to standard output. They're about runs that finish.
   gets past the checks.)
 - It has each field that its template requires of that address, and each value that the address has
   for a protected field. (Each address is checked for these too.)
-- No value on it has U+FFFD in the address. (Each address is checked for this too.)
+- It prints no field whose value holds U+FFFD. (Each address is checked for this too.)
 - It's the label that the template would make without its requirements.
 - If the template would make a label without `wrap` and `break before`, it makes that one with them.
 - Once a row has its template, it's rejected only if it still overflows after fitting, has an
