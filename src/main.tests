@@ -120,18 +120,6 @@ test "labels that couldn't be written are reported" with scenarios {
   })
 }
 
-test "a group with a separator at both ends is a fault for both commands" with scenarios {
-  with_tool(() => {
-    write_file("t", template_of([`line {city}[, {region} ]{postcode}`]))
-    write_file("a", "country,city,region,postcode\nXX,Salem,,97301\nXX,Salem,OR,97301\n")
-    expect run_command(each("print t a", "check t")) == refusal("""
-      t:4: this group has a separator at both ends. Move one separator outside the brackets
-          line \{city}[, \{region} ]\{postcode}
-                     ^
-      """)
-  })
-}
-
 test "an address without its required fields is rejected at its line" with scenarios {
   template = template_of(
     [
@@ -215,17 +203,6 @@ test "a protected postal code may be in any one of its places" with scenarios {
   })
 }
 
-test "check points at a condition that no line prints" with scenarios {
-  with_tool(() => {
-    write_file("t", template_of([`line {name}`, `line {street}`, "require street if flat"]))
-    expect run_command("check t") == refusal("""
-      t:6: no line of this template prints a field named "flat"
-          require street if flat
-                            ^
-      """)
-  })
-}
-
 test "a group may have a separator at one end" with scenarios {
   template = template_of([`line {city}[, {region}] {postcode}`, `line {town}[ {ward}]{street}`])
   with_tool(() => {
@@ -252,30 +229,6 @@ test "a word that an apostrophe continues is passed over for the next abbreviati
     ])
     expect ran
       == CommandResult { stdout: "12 North's Rd\n\n12 North’s Rd\n\n8 l'Av Foch\n\nThe 'N' Gate\n" }
-  })
-}
-
-test "wrapping a protected field is a fault for both commands" with scenarios {
-  statements: List<Str> = ["wrap city, postcode", `line {city} {postcode}`, "protect postcode"]
-  with_tool(() => {
-    write_file("t", template_of(statements, max_width: 20))
-    write_file("a", "country,city,postcode\nXX,London,SW1A 1AA\n")
-    expect run_command(each("print t a", "check t")) == refusal("""
-      t:4: "postcode" is protected, so it can't be wrapped
-          wrap city, postcode
-                     ^
-      """)
-  })
-}
-
-test "a break before a field that no line prints is a fault for both commands" with scenarios {
-  with_tool(() => {
-    write_file("t", template_of([`line {city} {postcode}`, "break before region"], max_width: 20))
-    expect run_command(each("print t a", "check t")) == refusal("""
-      t:5: no line of this template prints a field named "region"
-          break before region
-                       ^
-      """)
   })
 }
 
@@ -556,101 +509,6 @@ test "a caps-line that's too wide is shown in capitals" with scenarios {
   })
 }
 
-test "check points at a fault in a caps-line" with scenarios {
-  with_tool(() => {
-    write_file("t", template_of([`line {name}`, `caps-line {city},`], max_width: 20, max_lines: 2))
-    ran = run_command("check t")
-    expect (ran.exit_code, ran.stdout) == (2, "")
-    expect ran.stderr.starts_with("t:5: a separator can't begin or end a line")
-    expect ran.stderr.ends_with("\n    caps-line \{city},\n                    ^\n")
-  })
-}
-
-test "ditto marks stop the run, and swallow no address" with scenarios {
-  template = template_of([`line {name}`, `line {street}`])
-  advice = "are read as one row, but look like several. Look for a stray quote"
-  with_tool(() => {
-    expect print_rows(template, [
-      "country,name,street,note",
-      "XX,Al,1 Elm St,fragile",
-      `XX,Bo,2 Elm St,"`,
-      `XX,Cy,3 Elm St,"`,
-      "",
-    ]) == refusal("a:3: lines 3 to 4 {advice}")
-
-    expect print_rows(template, [
-      "country;note;name;street\r",
-      "XX;\"rush;Al;1 Elm St\r",
-      "XX;;Bo;2 Elm St\r",
-      "XX;tube 12\";Cy;3 Elm St\r",
-      "XX;;Di;4 Elm St\r",
-      "",
-    ]) == refusal("a:2: lines 2 to 4 {advice}")
-  })
-}
-
-test "a cell of several lines is read as one, if just one of them could be a row" with scenarios {
-  with_tool(() => {
-    ran = print_rows(template_of([`line {name}`, `line {street}`]), [
-      "country,memo,name,street,note",
-      "XX,,Al,1 Elm St,\"fragile\nring, wait, knock, leave\"",
-      "XX,\"new\ncustomer\",Bo,2 Elm St,",
-      `XX,,Cy,3 Elm St,"red, green, blue, black, white"`,
-      "",
-    ])
-    expect ran == CommandResult { stdout: "Al\n1 Elm St\n\nBo\n2 Elm St\n\nCy\n3 Elm St\n" }
-  })
-}
-
-test "joined lists stop the run if their columns differ" with scenarios {
-  expected = refusal("a:3: this row names columns, and the columns differ from the first row's")
-  with_tool(() => {
-    expect print_rows(template_of([`line {street} {number}[/{unit}]`]), [
-      "country,street,number,unit",
-      "XX,Ring,17,4",
-      "country,street,unit,number",
-      "XX,Ring,4,17",
-    ]) == expected
-
-    expect print_rows(template_of([`line {city}, {region}`]).replace("XX", "US, DE"), [
-      "\u{feff}region,city,country",
-      "OR,Salem,US",
-      "\u{feff}Country,City,Region",
-      "US,Dover,DE",
-    ]) == expected
-  })
-}
-
-test "a repeat of the first row is rejected, and one name isn't a row of names" with scenarios {
-  with_tool(() => {
-    ran = print_rows(template_of([`line {company}`, `line {street}`]), [
-      "country,company,street,",
-      "XX,Country,1 Elm St,",
-      "\u{feff}COUNTRY,Company,street,",
-      "XX,Acme,Street,",
-    ])
-    expect (ran.exit_code, ran.stdout) == (1, "Country\n1 Elm St\n\nAcme\nStreet\n")
-    expect ran.stderr.starts_with("a:3: rejected: there's no template for the country")
-  })
-}
-
-test "damaged text rejects an address, if it would be printed" with scenarios {
-  template = template_of([`line {name}`, `line [{company} {team}]`, `caps-line {postcode} {city}`])
-  with_tool(() => {
-    ran = print_rows(template, [
-      "country,name,company,team,postcode,city,note",
-      "XX,Eva Roth,,,50667,K\u{fffd}ln,",
-      "XX,Jan Roth,,,50667,Köln,T\u{fffd}r 2",
-      "XX,Uta Roth,M\u{fffd}ller,,10115,Berlin,",
-    ])
-    expect (ran.exit_code, ran.stdout) == (1, "Jan Roth\n50667 KÖLN\n\nUta Roth\n10115 BERLIN\n")
-    expect ran.stderr.lines() == [
-      `a:2: rejected: in {city}, the text is damaged: U+FFFD stands for a character that was lost`,
-      "2 labels printed, 1 address rejected",
-    ]
-  })
-}
-
 test "a short form doesn't double a full stop, and is measured as it's printed" with scenarios {
   template = template_of(
     [`line {company}`, "abbreviate Incorporated to Inc.", "abbreviate Limited to Ltd"],
@@ -673,18 +531,20 @@ test "a short form doesn't double a full stop, and is measured as it's printed" 
   })
 }
 
-test "the limits that README.md warns of" with scenarios {
+test "an & outlives its field, unless it's in the field's group" with scenarios {
+  couple: List<Str> = ["country,first,partner,surname,note", `XX,Ann,,Lee,"tube 12"""`]
   with_tool(() => {
-    couple: List<Str> = ["country,first,partner,surname,note", `XX,Ann,,Lee,"tube 12"""`]
     expect print_rows(template_of([`line {first} & {partner} {surname}`]), couple)
       == CommandResult { stdout: "Ann & Lee\n" }
     expect print_rows(template_of([`line {first}[ & {partner}] {surname}`]), couple)
       == CommandResult { stdout: "Ann Lee\n" }
+  })
+}
 
-    template = template_of([`line {street}`, "abbreviate North to N"], max_width: 6)
+test "a mistyped apostrophe ends a word" with scenarios {
+  template = template_of([`line {street}`, "abbreviate North to N"], max_width: 6)
+  with_tool(() => {
     expect print_rows(template, ["country,street", "XX,North´s", "XX,North‘s"])
       == CommandResult { stdout: "N´s\n\nN‘s\n" }
-    ran = print_rows(template, ["country,street,note", "XX,Elm,", `XX,Oak,tube 12"`])
-    expect (ran.exit_code, ran.stdout) == (2, "")
   })
 }

@@ -1,0 +1,103 @@
+// A file of addresses that can't be trusted stops the run, but a damaged value only rejects its own
+// address.
+import server/scenarios { CommandResult }
+import ../main { print_rows, refusal, template_of, with_tool }
+
+// ## Stray quotes
+
+test "a quote in an unquoted cell stops the run" with scenarios {
+  template = template_of([`line {street}`, "abbreviate North to N"], max_width: 6)
+  with_tool(() => {
+    ran = print_rows(template, ["country,street,note", "XX,Elm,", `XX,Oak,tube 12"`])
+    expect (ran.exit_code, ran.stdout) == (2, "")
+  })
+}
+
+test "ditto marks stop the run, and swallow no address" with scenarios {
+  template = template_of([`line {name}`, `line {street}`])
+  advice = "are read as one row, but look like several. Look for a stray quote"
+  with_tool(() => {
+    expect print_rows(template, [
+      "country,name,street,note",
+      "XX,Al,1 Elm St,fragile",
+      `XX,Bo,2 Elm St,"`,
+      `XX,Cy,3 Elm St,"`,
+      "",
+    ]) == refusal("a:3: lines 3 to 4 {advice}")
+
+    expect print_rows(template, [
+      "country;note;name;street\r",
+      "XX;\"rush;Al;1 Elm St\r",
+      "XX;;Bo;2 Elm St\r",
+      "XX;tube 12\";Cy;3 Elm St\r",
+      "XX;;Di;4 Elm St\r",
+      "",
+    ]) == refusal("a:2: lines 2 to 4 {advice}")
+  })
+}
+
+test "a cell of several lines is read as one, if just one of them could be a row" with scenarios {
+  with_tool(() => {
+    ran = print_rows(template_of([`line {name}`, `line {street}`]), [
+      "country,memo,name,street,note",
+      "XX,,Al,1 Elm St,\"fragile\nring, wait, knock, leave\"",
+      "XX,\"new\ncustomer\",Bo,2 Elm St,",
+      `XX,,Cy,3 Elm St,"red, green, blue, black, white"`,
+      "",
+    ])
+    expect ran == CommandResult { stdout: "Al\n1 Elm St\n\nBo\n2 Elm St\n\nCy\n3 Elm St\n" }
+  })
+}
+
+// ## Joined lists
+
+test "joined lists stop the run if their columns differ" with scenarios {
+  expected = refusal("a:3: this row names columns, and the columns differ from the first row's")
+  with_tool(() => {
+    expect print_rows(template_of([`line {street} {number}[/{unit}]`]), [
+      "country,street,number,unit",
+      "XX,Ring,17,4",
+      "country,street,unit,number",
+      "XX,Ring,4,17",
+    ]) == expected
+
+    expect print_rows(template_of([`line {city}, {region}`]).replace("XX", "US, DE"), [
+      "\u{feff}region,city,country",
+      "OR,Salem,US",
+      "\u{feff}Country,City,Region",
+      "US,Dover,DE",
+    ]) == expected
+  })
+}
+
+test "a repeat of the first row is rejected, and one name isn't a row of names" with scenarios {
+  with_tool(() => {
+    ran = print_rows(template_of([`line {company}`, `line {street}`]), [
+      "country,company,street,",
+      "XX,Country,1 Elm St,",
+      "\u{feff}COUNTRY,Company,street,",
+      "XX,Acme,Street,",
+    ])
+    expect (ran.exit_code, ran.stdout) == (1, "Country\n1 Elm St\n\nAcme\nStreet\n")
+    expect ran.stderr.starts_with("a:3: rejected: there's no template for the country")
+  })
+}
+
+// ## Damaged text
+
+test "damaged text rejects an address, if it would be printed" with scenarios {
+  template = template_of([`line {name}`, `line [{company} {team}]`, `caps-line {postcode} {city}`])
+  with_tool(() => {
+    ran = print_rows(template, [
+      "country,name,company,team,postcode,city,note",
+      "XX,Eva Roth,,,50667,K\u{fffd}ln,",
+      "XX,Jan Roth,,,50667,Köln,T\u{fffd}r 2",
+      "XX,Uta Roth,M\u{fffd}ller,,10115,Berlin,",
+    ])
+    expect (ran.exit_code, ran.stdout) == (1, "Jan Roth\n50667 KÖLN\n\nUta Roth\n10115 BERLIN\n")
+    expect ran.stderr.lines() == [
+      `a:2: rejected: in {city}, the text is damaged: U+FFFD stands for a character that was lost`,
+      "2 labels printed, 1 address rejected",
+    ]
+  })
+}
