@@ -12,8 +12,11 @@ const templates = `
     line {city}, {zip}
   `
 
-const header = "country,name,street,unit,city,zip\n"
-const addresses = header + "US,\"Acme, Inc.\",1 Elm Street,4,Salem,97301\nUS,,2 Oak Road,,,10001\n"
+pub const header = "country,name,street,unit,city,zip\n"
+
+pub const addresses =
+  header + "US,\"Acme, Inc.\",1 Elm Street,4,Salem,97301\nUS,,2 Oak Road,,,10001\n"
+
 const sheet = "Acme, Inc.\n1 Elm Street, #4\nSalem, 97301\n\n2 Oak Road\n10001\n"
 
 // Runs a test's commands on a machine that starts with these files.
@@ -81,34 +84,6 @@ test "a wrong command line prints no label" with scenarios {
   with_tool(() => {
     ran = run_command(each("print t", "print t a a", "sort t a"))
     expect (ran.exit_code, ran.stdout) == (2, "")
-  })
-}
-
-test "faulty templates are reported by both commands" with scenarios {
-  with_tool(() => {
-    expect run_command("check t") == CommandResult { stdout: "t: no faults\n" }
-    write_file("t", "country US\n  max-width 0\n")
-    expected = refusal("t:2: expected a whole number, 1 or more\n    max-width 0\n              ^")
-    expect run_command("check t") == expected
-    expect run_command("print t a") == expected
-  })
-}
-
-test "nothing is printed from a file that turns out to be broken" with scenarios {
-  with_tool(() => {
-    write_file("a", addresses + "US,\"Di,,,,\n")
-    expect run_command("print t a") == refusal("a:4: a quote isn't closed")
-  })
-}
-
-test "files that can't be read are refused" with scenarios {
-  with_tool(() => {
-    expect run_command("print t x") == refusal("labels: x: no such file or folder")
-    expect run_command("print t -", input: concat([header, [0xfc]]))
-      == refusal("labels: standard input isn't UTF-8. Save it as UTF-8")
-    write_file("t", "")
-    expect run_command("check t")
-      == refusal("t:1: a template has to begin with its country, as in: country US")
   })
 }
 

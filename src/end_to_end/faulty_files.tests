@@ -1,7 +1,27 @@
 // A file of addresses that can't be trusted stops the run, but a damaged value only rejects its own
 // address.
-import server/scenarios { CommandResult }
-import ../main { print_rows, refusal, template_of, with_tool }
+import server/scenarios { CommandResult, run_command, write_file }
+import ../main { addresses, header, print_rows, refusal, template_of, with_tool }
+
+// ## Files that can't be read
+
+test "files that can't be read are refused" with scenarios {
+  with_tool(() => {
+    expect run_command("print t x") == refusal("labels: x: no such file or folder")
+    expect run_command("print t -", input: concat([header, [0xfc]]))
+      == refusal("labels: standard input isn't UTF-8. Save it as UTF-8")
+    write_file("t", "")
+    expect run_command("check t")
+      == refusal("t:1: a template has to begin with its country, as in: country US")
+  })
+}
+
+test "nothing is printed from a file that turns out to be broken" with scenarios {
+  with_tool(() => {
+    write_file("a", addresses + "US,\"Di,,,,\n")
+    expect run_command("print t a") == refusal("a:4: a quote isn't closed")
+  })
+}
 
 // ## Stray quotes
 

@@ -1,6 +1,16 @@
 // A fault in a template stops the run, and is shown where it stands.
-import server/scenarios { run_command, write_file }
+import server/scenarios { CommandResult, run_command, write_file }
 import ../main { refusal, template_of, with_tool }
+
+test "faulty templates are reported by both commands" with scenarios {
+  with_tool(() => {
+    expect run_command("check t") == CommandResult { stdout: "t: no faults\n" }
+    write_file("t", "country US\n  max-width 0\n")
+    expected = refusal("t:2: expected a whole number, 1 or more\n    max-width 0\n              ^")
+    expect run_command("check t") == expected
+    expect run_command("print t a") == expected
+  })
+}
 
 test "a group with a separator at both ends is a fault for both commands" with scenarios {
   with_tool(() => {
