@@ -2,6 +2,38 @@
 import server/scenarios { CommandResult }
 import ../main { print_rows, template_of, with_tool }
 
+test "each line gets just the abbreviations it needs, and a protected one none" with scenarios {
+  template = template_of(
+    [
+      `line {name}`,
+      `line {street}`,
+      `line {city}`,
+      "protect name",
+      "abbreviate Boulevard to Blvd",
+      "abbreviate North to N",
+      "abbreviate Blvd to Bd in street",
+    ],
+    max_width: 12,
+    max_lines: 3,
+  )
+  with_tool(() => {
+    ran = print_rows(template, [
+      "country,name,street,city",
+      "XX,Al North,North Boulevard,North Bend",
+      "XX,Bo,North Lakeway Boulevard,North Bay Boulevard",
+      "XX,Cyrilla North,1 Elm St,Salem",
+      "XX,Di,NORTH BOULEVARD,Salem",
+    ])
+    expect ran.exit_code == 1
+    expect ran.stdout.split_text("\n\n") == [
+      "Al North\nNorth Blvd\nNorth Bend",
+      "Bo\nN Lakeway Bd\nN Bay Blvd",
+      "Di\nNORTH BLVD\nSalem\n",
+    ]
+    expect ran.stderr.contains(`({name} takes 13 and is protected)`)
+  })
+}
+
 test "a word that an apostrophe continues is passed over for the next abbreviation" with scenarios {
   template = template_of(
     [`line {street}`, "abbreviate North to N", "abbreviate Avenue to Av", "abbreviate Road to Rd"],

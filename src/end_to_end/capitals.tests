@@ -120,3 +120,21 @@ test "a caps-line that's too wide is shown in capitals" with scenarios {
     expect ran.stderr.contains("\n    LLANFAIRPWLLGWYNGYLL\n")
   })
 }
+
+test "a caps-line is broken by the width of its capitals, and spares a postcode" with scenarios {
+  template = template_of(
+    [`caps-line {city} {postcode}`, "protect postcode", "break before postcode"],
+    max_width: 11,
+    max_lines: 2,
+  )
+  with_tool(() => {
+    ran = print_rows(template, [
+      "country,city,postcode",
+      "XX,Ely,cb7 4dl",
+      "XX,Gießen,3539",
+      "XX,Großenstraß,1",
+    ])
+    expect (ran.exit_code, ran.stdout) == (1, "ELY cb7 4dl\n\nGIESSEN\n3539\n")
+    expect ran.stderr.contains("\n    GROSSENSTRASS\n")
+  })
+}

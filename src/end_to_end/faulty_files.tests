@@ -1,5 +1,4 @@
-// A file of addresses that can't be trusted stops the run, but a damaged value only rejects its own
-// address.
+// A file of addresses that can't be trusted stops the run, but a faulty row is only rejected.
 import server/scenarios { CommandResult, run_command, write_file }
 import ../main { addresses, header, print_rows, refusal, template_of, with_tool }
 
@@ -20,6 +19,41 @@ test "nothing is printed from a file that turns out to be broken" with scenarios
   with_tool(() => {
     write_file("a", addresses + "US,\"Di,,,,\n")
     expect run_command("print t a") == refusal("a:4: a quote isn't closed")
+  })
+}
+
+// ## Missing columns
+
+const two_countries = `
+  country US, "United States"
+    max-width 20
+    max-lines 2
+    line {name}
+    line {city} {zip code}
+  country FR
+    max-width 20
+    max-lines 2
+    line {name}
+    line {city} {cedex}
+  `
+
+test "a field with no column stops the run, if an address uses its template" with scenarios {
+  with_tool(() => {
+    expect print_rows(two_countries, [
+      "country,name,city,zip code",
+      "US,Al,Salem,97301",
+      "FR,Eva,Lyon,69001",
+    ]) == refusal(`a:1: there's no column for {cedex}, which the template for FR prints`)
+  })
+}
+
+test "a spreadsheet's untidy list needs no column for an unused template" with scenarios {
+  input = "\u{feff}NAME\t Zip Code \tCountry\tCity\tnotes, misc\r\n"
+    + " Al \t97301\tunited states\tSalem\t\r\n\t\t\t\t\r\n\r\nBo, Jr.\t\tus\tBend\tx\r\n"
+  with_tool(() => {
+    write_file("t", two_countries)
+    expect run_command("print t -", input: input)
+      == CommandResult { stdout: "Al\nSalem 97301\n\nBo, Jr.\nBend\n" }
   })
 }
 
@@ -103,7 +137,30 @@ test "a repeat of the first row is rejected, and one name isn't a row of names" 
   })
 }
 
-// ## Damaged text
+// ## Faulty rows
+
+test "each faulty row is rejected with its own reason" with scenarios {
+  with_tool(() => {
+    ran = print_rows(template_of([`line {name}`, `line {city}`], max_width: 6, max_lines: 2), [
+      "country;name;city",
+      "XX;Al",
+      ";Bo;Ulm",
+      "ZZ;Cy;Ulm",
+      "XX;\"D\ti\";Ulm",
+      "XX;Zoe\u{308}lle;東京都",
+      "XX;Ed;東京都1",
+    ])
+    expect (ran.exit_code, ran.stdout) == (1, "Zoe\u{308}lle\n東京都\n")
+    expect ran.stderr.lines().filter(line => not line.starts_with(" ")) == [
+      "a:2: rejected: it has 2 cells, and the first row has 3",
+      "a:3: rejected: it has no country",
+      `a:4: rejected: there's no template for the country "ZZ"`,
+      `a:5: rejected: in {name}, a tab can't be printed on a label`,
+      `a:7: rejected: line 2 is 7 columns wide, and XX allows 6 ({city} takes 7)`,
+      "1 label printed, 5 addresses rejected",
+    ]
+  })
+}
 
 test "damaged text rejects an address, if it would be printed" with scenarios {
   template = template_of([`line {name}`, `line [{company} {team}]`, `caps-line {postcode} {city}`])

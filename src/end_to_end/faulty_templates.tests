@@ -68,3 +68,11 @@ test "wrapping a protected field is a fault for both commands" with scenarios {
       """)
   })
 }
+
+test "check finds no fault in a fixed line that can never fit" with scenarios {
+  statements: List<Str> = [`line {name}`, "line GERMANY # in capitals"]
+  with_tool(() => {
+    write_file("t", template_of(statements, max_width: 4, max_lines: 1))
+    expect run_command("check t") == CommandResult { stdout: "t: no faults\n" }
+  })
+}

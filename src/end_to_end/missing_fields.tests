@@ -4,6 +4,48 @@ import ../main { print_rows, template_of, with_tool }
 
 // ## Separators and groups
 
+test "a missing field takes its separators, and the data keeps its punctuation" with scenarios {
+  template = template_of(
+    [
+      `line Attn: {contact}, {team}`,
+      `line {city}, {region} {postcode}`,
+      `line {zip}-{extra} {town}`,
+    ],
+    max_width: 32,
+    max_lines: 3,
+  )
+  with_tool(() => {
+    ran = print_rows(template, [
+      "country,contact,team,city,region,postcode,zip,extra,town",
+      "XX,,Sales,Salem,,97301,10115,,Berlin",
+      "XX,,,,OR,97301,,,Berlin",
+      `XX,"Lee,, Jr.,",,- Salem -,,,10115,22,`,
+    ])
+    expect ran == CommandResult {
+      stdout: "Attn: Sales\nSalem, 97301\n10115 Berlin\n\nOR 97301\nBerlin\n\n"
+        + "Attn: Lee,, Jr.,\n- Salem -\n10115-22\n",
+    }
+  })
+}
+
+test "a fixed line is always printed, but isn't a label by itself" with scenarios {
+  template = template_of(
+    ["# Air mail only", "line - AIR MAIL -", `line [{name}\,]`, `line {city}[ \[{zone}\]]`],
+    max_width: 20,
+    max_lines: 3,
+  )
+  with_tool(() => {
+    ran = print_rows(template, [
+      "country,name,city,zone,note",
+      "XX,Al,Oslo,4,",
+      "XX,,,,call first",
+      "XX,,Oslo,,",
+    ])
+    expect (ran.exit_code, ran.stdout) == (1, "- AIR MAIL -\nAl,\nOslo [4]\n\n- AIR MAIL -\nOslo\n")
+    expect ran.stderr.starts_with("a:3: rejected: it has no value that the template for XX prints")
+  })
+}
+
 test "a group may have a separator at one end" with scenarios {
   template = template_of([`line {city}[, {region}] {postcode}`, `line {town}[ {ward}]{street}`])
   with_tool(() => {
