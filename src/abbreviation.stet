@@ -98,11 +98,11 @@ spec fn Abbreviation.rewritten(self, graphemes: [Str], at: Int) -> [u8] {
 
   end = at + @keys.size
   form = if @takes_capitals(graphemes[at..end]) { @capitals } else { @short }
-  written(form, graphemes, end) + @rewritten(graphemes, end)
+  without_doubled_stop(form, graphemes, end) + @rewritten(graphemes, end)
 }
 
 // Where a short form's full stop would meet the value's, only the value's is there.
-spec fn written(form: Str, graphemes: [Str], end: Int) -> [u8] {
+spec fn without_doubled_stop(form: Str, graphemes: [Str], end: Int) -> [u8] {
   is_doubled = form.ends_with(".") and graphemes.get(end) is some(next) and next.starts_with(".")
   if is_doubled { form.bytes[..form.size - 1] } else { form.bytes }
 }
@@ -150,7 +150,7 @@ proof fn rewriting_keeps_legible(rule: Abbreviation, graphemes: [Str], at: Int) 
 proof fn form_keeps_legible(form: Str, graphemes: [Str], end: Int, rest: [u8]) {
   require characters.is_legible(form), is_utf8(rest)
 
-  spec text = written(form, graphemes, end) + rest
+  spec text = without_doubled_stop(form, graphemes, end) + rest
   claim is_utf8(text)
   claim characters.is_printable(text) == characters.is_printable(rest)
   claim if characters.shows(rest) { characters.shows(text) }

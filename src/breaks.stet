@@ -9,8 +9,11 @@ pub fn split(line: Line, template: Template) -> List<Span> {
   claim result == with_words_split(line.spans, template)
   claim layout.joined(result) == line.joined()
   claim if template.wrapped.is_empty() { result == line.spans }
-  claim if layout.is_tidy(line.spans) { layout.is_tidy(result) }
-  claim if line.is_legible() and layout.is_tidy(line.spans) { layout.neighbors_show(result) }
+  claim if layout.has_no_stray_separator(line.spans) { layout.has_no_stray_separator(result) }
+  claim if line.is_legible() and layout.has_no_stray_separator(line.spans) {
+    layout.neighbors_show(result)
+  }
+
   claim every name: Text {
     layout.has_field(result, name) == layout.has_field(line.spans, name)
   }
@@ -27,13 +30,13 @@ pub fn split(line: Line, template: Template) -> List<Span> {
         and spans[spans.size - 1].source == line.spans[at - 1].source
     }
 
-    invariant if layout.is_tidy(line.spans) {
+    invariant if layout.has_no_stray_separator(line.spans) {
       every index in 1..spans.size {
         spans[index].source is not :separator or spans[index - 1].source is not :separator
       }
     }
 
-    invariant if line.is_legible() and layout.is_tidy(line.spans) {
+    invariant if line.is_legible() and layout.has_no_stray_separator(line.spans) {
       layout.neighbors_show(spans) and ends_in_sight(spans)
     }
 

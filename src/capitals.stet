@@ -6,6 +6,7 @@ import ./layout { Line, Span }
 // Returns the line in the case that it's printed in. A protected value stays exactly as it was
 // given.
 pub fn apply(take line: Line, protected: [Text]) -> Line {
+  claim not result.needs_capitals
   claim if not (old line).needs_capitals { result == old line }
   claim if (old line).is_legible() { result.is_legible() }
 
@@ -28,6 +29,7 @@ pub fn apply(take line: Line, protected: [Text]) -> Line {
       if keeps_case(span, protected) { return span }
       Span { ..span, text: upper(span.text) }
     }),
+    needs_capitals: false,
   }
 }
 

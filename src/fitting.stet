@@ -18,8 +18,8 @@ pub fn fits(line: Line, template: Template) -> Bool {
 pub fn fit(line: Line, template: Template) -> List<Line> {
   claim is_fitted_from(result, line, template)
   claim keeps_fields(result, line, template)
-  claim if is_neat(line) {
-    every one in result { is_presentable(one, template) }
+  claim if is_ready_to_fit(line) {
+    every one in result { is_ready_to_print(one, template) }
   }
 
   // A line that can be abbreviated to fit isn't broken.
@@ -31,7 +31,9 @@ pub fn fit(line: Line, template: Template) -> List<Line> {
 
   // If there's any way to fit the line, this is one, and none takes fewer lines.
   claim every count: Int {
-    if is_neat(line) and can_fit(line, template, count) { fit_within(result, template, count) }
+    if is_ready_to_fit(line) and can_fit(line, template, count) {
+      fit_within(result, template, count)
+    }
   } by {
     if not template.allows_breaks() and not fits(shorten(line, template), template) {
       needs_no_breaks(line, template, count)
@@ -39,7 +41,10 @@ pub fn fit(line: Line, template: Template) -> List<Line> {
   }
 
   short = shorten(line, template)
-  prove if is_neat(line) { is_presentable(short, template) } by { layout.text_is_legible(short) }
+  prove if is_ready_to_fit(line) { is_ready_to_print(short, template) } by {
+    layout.text_is_legible(short)
+  }
+
   if not template.allows_breaks() or fits(short, template) { return [short] }
 
   break_up(line, template) else [short]
@@ -49,7 +54,7 @@ pub fn fit(line: Line, template: Template) -> List<Line> {
 // no more. A later stage can need more, since a short form may have fewer spaces to break at.
 fn break_up(line: Line, template: Template) -> List<Line>? {
   claim if result is some(lines) { is_fitted_from(lines, line, template) }
-  claim if result is some(lines) { is_sound(lines, line, template) }
+  claim if result is some(lines) { fit_and_keep_fields(lines, line, template) }
   claim if result is some(lines) { is_broken_soonest(lines, line, template) }
   claim every stage in 0..=template.fallbacks.size {
     is_no_worse(result, at_stage(line, template, stage), template)
@@ -69,7 +74,7 @@ fn break_up(line: Line, template: Template) -> List<Line>? {
     current = next
     lines = break_in_case(current, template) else continue
     if best is some(earlier) and earlier.size <= lines.size { continue }
-    proof abbreviating_keeps_sound(lines, current, line, template)
+    proof abbreviating_keeps_fields(lines, current, line, template)
     best = lines
   }
 
@@ -79,19 +84,19 @@ fn break_up(line: Line, template: Template) -> List<Line>? {
 fn break_in_case(line: Line, template: Template) -> List<Line>? {
   claim if result is some(lines) {
     is_broken_from(lines, capitals.apply(line, template.protected), template)
-      and is_sound(lines, line, template)
+      and fit_and_keep_fields(lines, line, template)
   }
 
   claim is_no_worse(result, capitals.apply(line, template.protected), template)
 
   printed = capitals.apply(line, template.protected)
-  prove if is_neat(line) { is_neat(printed) }
+  prove if is_ready_to_fit(line) { is_ready_to_fit(printed) }
   break_as_is(printed, template)
 }
 
 fn break_as_is(line: Line, template: Template) -> List<Line>? {
   claim if result is some(lines) {
-    is_broken_from(lines, line, template) and is_sound(lines, line, template)
+    is_broken_from(lines, line, template) and fit_and_keep_fields(lines, line, template)
   }
 
   claim is_no_worse(result, line, template)
@@ -109,11 +114,11 @@ fn break_as_is(line: Line, template: Template) -> List<Line>? {
   proof cutting_keeps_all(lines, spans, edges, lines.size, template)
   prove lines[..lines.size] == lines and spans[..spans.size] == spans
   prove every at, one in lines {
-    if is_neat(line) { is_presentable(one, template) }
+    if is_ready_to_fit(line) { is_ready_to_print(one, template) }
   } by {
     layout.text_of_spans(line.spans)
     layout.text_of_spans(spans)
-    part_is_presentable(one, spans, edges[at], edges[at + 1], template)
+    part_is_ready_to_print(one, spans, edges[at], edges[at + 1], template)
   }
 
   lines
@@ -167,8 +172,11 @@ pub spec fn keeps_fields(lines: [Line], full: Line, template: Template) -> Bool 
 }
 
 // What's true of a line that has just been filled.
-pub spec fn is_neat(line: Line) -> Bool {
-  line.is_legible() and line.spans.size > 0 and layout.is_tidy(line.spans) and is_unsplit(line)
+pub spec fn is_ready_to_fit(line: Line) -> Bool {
+  line.is_legible()
+    and line.spans.size > 0
+    and layout.has_no_stray_separator(line.spans)
+    and is_unsplit(line)
 }
 
 spec fn is_unsplit(line: Line) -> Bool {
@@ -177,9 +185,9 @@ spec fn is_unsplit(line: Line) -> Bool {
 
 // A line that's fit to print. A word in the middle of a wrapped value may be invisible, but the
 // line may not.
-pub spec fn is_presentable(line: Line, template: Template) -> Bool {
+pub spec fn is_ready_to_print(line: Line, template: Template) -> Bool {
   line.spans.size > 0
-    and layout.is_tidy(line.spans)
+    and layout.has_no_stray_separator(line.spans)
     and layout.neighbors_show(line.spans)
     and characters.is_legible(line.joined())
     and every span in line.spans {
@@ -189,10 +197,10 @@ pub spec fn is_presentable(line: Line, template: Template) -> Bool {
     }
 }
 
-spec fn is_sound(lines: [Line], full: Line, template: Template) -> Bool {
+spec fn fit_and_keep_fields(lines: [Line], full: Line, template: Template) -> Bool {
   opaque
   keeps_fields(lines, full, template) and every line in lines {
-    fits(line, template) and (is_presentable(line, template) or not is_neat(full))
+    fits(line, template) and (is_ready_to_print(line, template) or not is_ready_to_fit(full))
   }
 }
 
@@ -226,13 +234,13 @@ spec fn is_no_worse(best: List<Line>?, line: Line, template: Template) -> Bool {
   }
 }
 
-proof fn abbreviating_keeps_sound(lines: [Line], short: Line, full: Line, template: Template) {
-  require is_sound(lines, short, template), is_abbreviated_from(short, full, template)
+proof fn abbreviating_keeps_fields(lines: [Line], short: Line, full: Line, template: Template) {
+  require fit_and_keep_fields(lines, short, template), is_abbreviated_from(short, full, template)
   require short.is_legible() or not full.is_legible()
 
-  claim is_sound(lines, full, template)
+  claim fit_and_keep_fields(lines, full, template)
 
-  prove if is_neat(full) { is_neat(short) }
+  prove if is_ready_to_fit(full) { is_ready_to_fit(short) }
 }
 
 proof fn cutting_keeps_all(
@@ -261,20 +269,28 @@ proof fn cutting_keeps_all(
   }
 }
 
-proof fn part_is_presentable(part: Line, spans: [Span], start: Int, end: Int, template: Template) {
-  require planning.is_line(spans, start, end, template), layout.is_tidy(spans)
+proof fn part_is_ready_to_print(
+  part: Line,
+  spans: [Span],
+  start: Int,
+  end: Int,
+  template: Template,
+) {
+  require planning.is_line(spans, start, end, template), layout.has_no_stray_separator(spans)
   require part.spans == breaks.printed(spans, start, end)
   require every span in spans { characters.is_printable(span.text) }
 
-  claim part.spans.size > 0 and layout.is_tidy(part.spans) and characters.is_legible(part.joined())
+  claim part.spans.size > 0
+    and layout.has_no_stray_separator(part.spans)
+    and characters.is_legible(part.joined())
   claim if layout.neighbors_show(spans) { layout.neighbors_show(part.spans) }
 
   layout.text_of_spans(part.spans)
 }
 
 proof fn needs_no_breaks(line: Line, template: Template, count: Int) {
-  require is_neat(line), can_fit(line, template, count), not template.allows_breaks()
-  require all_stages_are_neat(line, template)
+  require is_ready_to_fit(line), can_fit(line, template, count), not template.allows_breaks()
+  require all_stages_are_ready(line, template)
 
   claim any stage in 0..=template.fallbacks.size { fits(at_stage(line, template, stage), template) }
 
@@ -288,7 +304,7 @@ proof fn needs_no_breaks(line: Line, template: Template, count: Int) {
 }
 
 proof fn fits_unbroken(line: Line, template: Template, count: Int) {
-  require layout.is_tidy(line.spans),
+  require layout.has_no_stray_separator(line.spans),
     can_fit_as_is(line, template, count),
     not template.allows_breaks()
 
@@ -322,7 +338,9 @@ pub fn shorten(line: Line, template: Template) -> Line {
       and every fewer in 0..count { not fits(at_stage(line, template, fewer), template) }
   }
 
-  claim if is_neat(line) and not fits(result, template) { all_stages_are_neat(line, template) }
+  claim if is_ready_to_fit(line) and not fits(result, template) {
+    all_stages_are_ready(line, template)
+  }
 
   var current = line
   for count, fallback in template.fallbacks {
@@ -333,7 +351,7 @@ pub fn shorten(line: Line, template: Template) -> Line {
     invariant is_abbreviated_from(current, line, template)
     invariant if line.is_legible() { current.is_legible() }
     invariant every stage in 0..count {
-      if is_neat(line) { is_neat(at_stage(line, template, stage)) }
+      if is_ready_to_fit(line) { is_ready_to_fit(at_stage(line, template, stage)) }
     }
 
     if would_fit(current, template) { break }
@@ -346,7 +364,7 @@ pub fn shorten(line: Line, template: Template) -> Line {
 // An ordinary line is measured without making a copy of it.
 fn would_fit(line: Line, template: Template) -> Bool {
   claim result == fits(capitals.apply(line, template.protected), template)
-  claim if is_neat(line) { is_neat(capitals.apply(line, template.protected)) }
+  claim if is_ready_to_fit(line) { is_ready_to_fit(capitals.apply(line, template.protected)) }
 
   if not line.needs_capitals { return fits(line, template) }
   fits(capitals.apply(line, template.protected), template)
@@ -364,8 +382,8 @@ spec fn after_fallbacks(line: Line, template: Template, count: Int) -> Line {
   abbreviate(before, template.fallbacks[count - 1], template.protected)
 }
 
-spec fn all_stages_are_neat(line: Line, template: Template) -> Bool {
-  every stage in 0..=template.fallbacks.size { is_neat(at_stage(line, template, stage)) }
+spec fn all_stages_are_ready(line: Line, template: Template) -> Bool {
+  every stage in 0..=template.fallbacks.size { is_ready_to_fit(at_stage(line, template, stage)) }
 }
 
 // The lines differ only in the text of fields that aren't protected.

@@ -11,7 +11,9 @@ pub type Label { pub readonly lines: List<Line> }
   claim @lines.size > 0
 
   // A separator stands between two things that aren't separators.
-  claim every line in @lines { line.spans.size > 0 and layout.is_tidy(line.spans) }
+  claim every line in @lines {
+    line.spans.size > 0 and layout.has_no_stray_separator(line.spans)
+  }
 
   // No line is blank, or has a control character.
   claim every line in @lines { characters.is_legible(line.joined()) }
@@ -43,7 +45,7 @@ pub fn make(template: Template, address: Address) -> Label {
 
   // What's on either side of each of the template's separators can be seen.
   claim if succeeds {
-    every line in result.lines { fitting.is_presentable(line, template) }
+    every line in result.lines { fitting.is_ready_to_print(line, template) }
   }
 
   // A protected value is somewhere on the label, whole.
@@ -136,7 +138,7 @@ pub fn make(template: Template, address: Address) -> Label {
     fail Rejection { omissions, damaged_fields, defect: :unprintable(name, c) }
   }
 
-  prove every line in full_lines { fitting.is_neat(line) }
+  prove every line in full_lines { fitting.is_ready_to_fit(line) }
   lines = fit_all(full_lines, template)
   if lines.size > template.max_lines or not lines.all(line => fits(line, template)) {
     fail Rejection { omissions, damaged_fields, defect: :overflow(lines) }
@@ -235,13 +237,18 @@ fn fill_all(template: Template, address: Address) -> List<Line> {
 
   claim result.size == printed_patterns(template, address).size
   claim every index, pattern in printed_patterns(template, address) {
-    layout.is_tidied_from(result[index].spans, layout.written(pattern, address))
+    layout.is_tidied_from(result[index].spans, layout.untidied_spans(pattern, address))
       and result[index].needs_capitals == pattern.is_in_capitals
   }
 
-  claim every line in result { line.spans.size > 0 and layout.is_tidy(line.spans) }
   claim every line in result {
-    every span in line.spans { layout.is_as_given(span, address) and layout.is_sound(span) }
+    line.spans.size > 0 and layout.has_no_stray_separator(line.spans)
+  }
+
+  claim every line in result {
+    every span in line.spans {
+      layout.is_as_given(span, address) and layout.is_freshly_filled(span)
+    }
   }
 
   template.patterns.filter_map(pattern => layout.fill(pattern, address))
@@ -250,8 +257,8 @@ fn fill_all(template: Template, address: Address) -> List<Line> {
 fn fit_all(lines: [Line], template: Template) -> List<Line> {
   claim every name: Text { prints_field(result, name) == prints_field(lines, name) }
   claim result == lines.flat_map(line => fitting.fit(line, template))
-  claim if every line in lines { fitting.is_neat(line) } {
-    every one in result { fitting.is_presentable(one, template) }
+  claim if every line in lines { fitting.is_ready_to_fit(line) } {
+    every one in result { fitting.is_ready_to_print(one, template) }
   }
 
   claim every one in result {
@@ -267,7 +274,8 @@ fn fit_all(lines: [Line], template: Template) -> List<Line> {
   }
 
   claim every counts: List<Int> {
-    if (every line in lines { fitting.is_neat(line) }) and can_all_fit(lines, template, counts) {
+    if (every line in lines { fitting.is_ready_to_fit(line) })
+        and can_all_fit(lines, template, counts) {
       fitting.fit_within(result, template, counts.sum())
     }
   } by {
@@ -285,7 +293,7 @@ spec fn can_all_fit(lines: [Line], template: Template, counts: [Int]) -> Bool {
 
 proof fn fewest_lines_add_up(lines: [Line], template: Template, counts: [Int]) {
   require every line in lines {
-    fitting.is_neat(line) and fitting.fit(line, template) returns _
+    fitting.is_ready_to_fit(line) and fitting.fit(line, template) returns _
   }
 
   require can_all_fit(lines, template, counts), every count in counts { count <= Int.max_value() }
@@ -312,7 +320,7 @@ spec fn follows_template(lines: [Line], template: Template, address: Address) ->
   lines == full.flat_map(line => fitting.fit(line, template))
     and full.size == patterns.size
     and every index, pattern in patterns {
-      layout.is_tidied_from(full[index].spans, layout.written(pattern, address))
+      layout.is_tidied_from(full[index].spans, layout.untidied_spans(pattern, address))
         and full[index].needs_capitals == pattern.is_in_capitals
         and fitting.is_fitted_from(fitting.fit(full[index], template), full[index], template)
     }

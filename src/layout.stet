@@ -46,7 +46,7 @@ pub spec fn Line.is_legible(self) -> Bool {
 }
 
 pub proof fn text_is_legible(line: Line) {
-  require line.is_legible(), is_tidy(line.spans), line.spans.size > 0
+  require line.is_legible(), has_no_stray_separator(line.spans), line.spans.size > 0
 
   claim is_utf8(line.joined()) and characters.is_legible(line.joined())
 
@@ -76,13 +76,13 @@ pub fn Line.prints(self, field: Str) -> Bool {
 
 // Returns none if the pattern has fields, and none of them is printed.
 pub fn fill(pattern: Pattern, address: Address) -> Line? {
-  claim if result is some(line) { is_tidy(line.spans) and line.spans.size > 0 }
+  claim if result is some(line) { has_no_stray_separator(line.spans) and line.spans.size > 0 }
   claim if result is some(line) {
     every span in line.spans { is_as_given(span, address) }
   }
 
   claim if result is some(line) {
-    every span in line.spans { is_sound(span) }
+    every span in line.spans { is_freshly_filled(span) }
   }
 
   // A field is printed if, and only if, it's in a group whose fields all have values.
@@ -93,7 +93,7 @@ pub fn fill(pattern: Pattern, address: Address) -> Line? {
   // The line is the pattern's complete groups, with nothing changed but their separators.
   claim (result is not none) == is_printed(pattern, address)
   claim if result is some(line) { line.needs_capitals == pattern.is_in_capitals }
-  claim if result is some(line) { is_tidied_from(line.spans, written(pattern, address)) }
+  claim if result is some(line) { is_tidied_from(line.spans, untidied_spans(pattern, address)) }
 
   spans = pattern.groups.flat_map(group => fill_group(group, address))
   prove every name: Text { has_field(spans, name) == is_wanted(pattern, address, name) }
@@ -113,14 +113,14 @@ pub spec fn is_as_given(span: Span, address: Address) -> Bool {
 
 // All but a separator can be seen, only a field can have a control character, and no value is
 // split.
-pub spec fn is_sound(span: Span) -> Bool {
+pub spec fn is_freshly_filled(span: Span) -> Bool {
   (span.source is :separator or characters.shows(span.text))
     and (span.source is :field(_) or characters.is_printable(span.text))
     and span.opens is not :word
 }
 
 // Every separator stands between two things that aren't separators.
-pub spec fn is_tidy(spans: [Span]) -> Bool {
+pub spec fn has_no_stray_separator(spans: [Span]) -> Bool {
   every index, span in spans {
     if span.source is :separator {
       0 < index < spans.size - 1 and spans[index + 1].source is not :separator
@@ -162,11 +162,11 @@ spec fn gaps(spans: [Span]) -> [[Span]] {
 }
 
 // Every piece of every group whose fields all have values, in the pattern's order.
-pub spec fn written(pattern: Pattern, address: Address) -> [Span] {
-  pattern.groups.flat_map(group => written_group(group, address))
+pub spec fn untidied_spans(pattern: Pattern, address: Address) -> [Span] {
+  pattern.groups.flat_map(group => group_spans(group, address))
 }
 
-spec fn written_group(group: Group, address: Address) -> [Span] {
+spec fn group_spans(group: Group, address: Address) -> [Span] {
   if not is_complete(group, address) { return [] }
 
   range_list(0, group.pieces.size).map(at => {
@@ -181,7 +181,7 @@ spec fn written_group(group: Group, address: Address) -> [Span] {
 
 // A line with fields is printed if any of them is, and a line of fixed text always is.
 pub spec fn is_printed(pattern: Pattern, address: Address) -> Bool {
-  any span in written(pattern, address) {
+  any span in untidied_spans(pattern, address) {
     span.source is :field(_) or (span.source is :fixed and not pattern.has_fields())
   }
 }
@@ -218,9 +218,9 @@ fn fill_group(group: Group, address: Address) -> List<Span> {
   }
 
   claim every span in result { is_as_given(span, address) }
-  claim result == written_group(group, address)
-  claim if group.pieces.all(piece => pattern.is_sound(piece)) {
-    every span in result { is_sound(span) }
+  claim result == group_spans(group, address)
+  claim if group.pieces.all(piece => pattern.has_legible_text(piece)) {
+    every span in result { is_freshly_filled(span) }
   }
 
   var spans = List<Span>()
@@ -246,7 +246,7 @@ fn fill_piece(piece: Piece, opens: Opening, address: Address) -> Span? {
 
 // Drops the separators at either end, and keeps the strongest one wherever several meet.
 fn tidy(spans: [Span]) -> List<Span> {
-  claim is_tidy(result)
+  claim has_no_stray_separator(result)
   claim is_tidied_from(result, spans)
   claim result.is_empty() == every span in spans { span.source is :separator }
   claim every span in result { spans.has(span) }

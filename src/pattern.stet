@@ -11,11 +11,11 @@ pub data Group { pieces: List<Piece> }
 
 pub type Pattern { pub readonly groups: List<Group>, pub readonly is_in_capitals: Bool }
   claim every group in @groups {
-    every piece in group.pieces { is_sound(piece) }
+    every piece in group.pieces { has_legible_text(piece) }
   }
 
 // Fixed text shows, and none of the template's own text has a control character.
-pub spec fn is_sound(piece: Piece) -> Bool {
+pub spec fn has_legible_text(piece: Piece) -> Bool {
   match piece {
     :field(_) => true
     :fixed(text) => characters.is_legible(text)
@@ -79,7 +79,7 @@ pub fn parse(edit input: scan.Scanner, is_in_capitals: Bool = false) -> Pattern 
   if items.any(item => item.pieces.any(piece => piece is :field(_))) {
     for index, item in items {
       invariant every done in items[..index] {
-        every piece in done.pieces { is_sound(piece) }
+        every piece in done.pieces { has_legible_text(piece) }
       }
 
       check_separators(input, items, index)
@@ -193,7 +193,7 @@ fn check_separators(input: scan.Scanner, items: [Item], index: Size) {
 // Invisible text would keep the separator beside it with nothing to separate.
 fn check_characters(input: scan.Scanner, item: Item) {
   claim if succeeds {
-    every piece in item.pieces { is_sound(piece) }
+    every piece in item.pieces { has_legible_text(piece) }
   }
 
   for piece in item.pieces {

@@ -85,7 +85,7 @@ spec fn is_best(
   start: Int,
   template: Template,
 ) -> Bool {
-  is_sound(best, spans, plans, start, template) and every end in start + 1..plans.size {
+  can_be_followed(best, spans, plans, start, template) and every end in start + 1..plans.size {
     if plans[end] is some(rest)
         and is_line(spans, start, end, template)
         and tails_fit(spans, start, end, template) {
@@ -94,7 +94,7 @@ spec fn is_best(
   }
 }
 
-spec fn is_sound(
+spec fn can_be_followed(
   best: Plan?,
   spans: [Span],
   plans: [Plan?],
@@ -177,7 +177,7 @@ fn best_plan(spans: [Span], plans: [Plan?], start: Int, reach: Int, template: Te
   proved require start == 0 or breaks.allows_break(spans, start, template)
   proved require start == reach or fits(spans, start, reach, template)
 
-  claim is_sound(result, spans, plans, start, template)
+  claim can_be_followed(result, spans, plans, start, template)
   claim every end in start + 1..reach + 1 {
     if plans[end] is some(rest) and is_line(spans, start, end, template) {
       result is some(plan) and plan.lines <= rest.lines + 1
