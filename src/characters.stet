@@ -59,6 +59,11 @@ pub spec fn is_legible(text: [u8]) -> Bool { shows(text) and is_printable(text) 
 
 pub fn is_illegible(text: Str) -> Bool { is_invisible(text) or find_unprintable(text) is not none }
 
+// A program that reads text in the wrong encoding puts this in place of what it can't read.
+const replacement_character = "\u{fffd}"
+
+pub fn is_damaged(text: Str) -> Bool { text.contains(replacement_character) }
+
 // Splits `text` into the characters that a person sees, such as a letter with its accents.
 pub fn graphemes(text: Str) -> List<Str> {
   claim joined(result) == text

@@ -39,37 +39,36 @@ pub fn make(template: Template, address: Address) -> Label {
   claim if succeeds { prints_no_damage(result.lines, address) }
 
   // A rejection has a reason, and each is true of the address.
-  claim if fails Rejection { omissions, damaged_fields, defect } {
-    are_all_omissions(omissions, template, address)
-      and are_all_damaged_fields(damaged_fields, template, address)
-      and if defect is some(found) {
-        is_real_defect(found, template, address)
-      } else {
-        omissions.size > 0 or damaged_fields.size > 0
-      }
+  claim if fails Rejection { omissions, .. } { are_all_omissions(omissions, template, address) }
+  claim if fails Rejection { damaged_fields, .. } {
+    are_all_damaged_fields(damaged_fields, template, address)
+  }
+
+  claim if fails Rejection { defect: some(found), .. } { is_real_defect(found, template, address) }
+  claim if fails Rejection { omissions, damaged_fields, defect: none } {
+    omissions.size > 0 or damaged_fields.size > 0
   }
 
   full_lines = fill_all(template, address)
-  omissions = omission.find_all(full_lines, template, address)
-  damaged_fields = find_damaged(full_lines)
-  if not full_lines.any(line => line.has_value()) {
-    fail Rejection { omissions, damaged_fields, defect: :empty }
+  values = values_in(full_lines)
+  rejection = Rejection {
+    omissions: omission.find_all(full_lines, template, address),
+    damaged_fields: find_damaged(values),
+    defect: if values.is_empty() { :empty } else { find_unprintable(values) },
   }
 
-  if find_unprintable(full_lines) is some((name, c)) {
-    fail Rejection { omissions, damaged_fields, defect: :unprintable(name, c) }
-  }
+  // An empty or unprintable label isn't fitted, so it's never said to overflow.
+  if rejection.defect is not none { fail rejection }
 
   prove every line in full_lines { fitting.is_ready_to_fit(line) }
   lines = fit_all(full_lines, template)
   if lines.size > template.max_lines or not lines.all(line => fits(line, template)) {
-    fail Rejection { omissions, damaged_fields, defect: :overflow(lines) }
+    fail Rejection { ..rejection, defect: :overflow(lines) }
   }
 
-  if not (omissions.is_empty() and damaged_fields.is_empty()) {
-    fail Rejection { omissions, damaged_fields, defect: none }
-  }
+  if not (rejection.omissions.is_empty() and rejection.damaged_fields.is_empty()) { fail rejection }
 
+  prove prints_field(full_lines, values[0].field)
   prove every name in template.protected {
     prints_field(full_lines, name) or not omission.is_needed(template, address, name, :protected)
   }
@@ -100,6 +99,8 @@ pub fn Label.text(self) -> Text {
 }
 
 pub spec fn Label.texts(self) -> [[u8]] { @lines.map(line => line.joined()) }
+
+// ## Filling and fitting
 
 fn fill_all(template: Template, address: Address) -> List<Line> {
   claim every name: Text {
@@ -145,47 +146,61 @@ fn fit_all(lines: [Line], template: Template) -> List<Line> {
   lines.flat_map(line => fitting.fit(line, template))
 }
 
-fn find_unprintable(lines: [Line]) -> (Text, Char)? {
-  claim if result is some((name, c)) {
-    c.is_unsafe_to_print() and any line in lines {
-      any span in line.spans { span.source == :field(name) and span.text.char_list().has(c) }
-    }
-  }
+// ## Checking the values
 
-  claim if result is none {
-    every line in lines {
-      every span in line.spans {
-        span.source is not :field(_) or characters.is_printable(span.text)
+// A field's value, in one of the places where it would be printed.
+type Value { field: Str, text: Str }
+
+fn values_in(lines: [Line]) -> List<Value> {
+  claim every value in result {
+    any line in lines {
+      any span in line.spans {
+        span.source == :field(value.field) and span.text == value.text
       }
     }
   }
 
+  claim every line in lines {
+    every span in line.spans {
+      if span.source is :field(field) { result.has(Value { field, text: span.text }) }
+    }
+  }
+
+  var values = List<Value>()
   for line in lines {
     for span in line.spans {
-      :field(name) = span.source else continue
-      if characters.find_unprintable(span.text) is some(c) { return (name, c) }
+      if span.source is :field(field) { values.push(Value { field, text: span.text }) }
     }
+  }
+
+  values
+}
+
+fn find_unprintable(values: [Value]) -> Defect? {
+  claim match result {
+    none => every value in values { characters.is_printable(value.text) }
+    some(defect) => defect is :unprintable(field, c)
+      and c.is_unsafe_to_print()
+      and any value in values { value.field == field and value.text.char_list().has(c) }
+  }
+
+  for value in values {
+    if characters.find_unprintable(value.text) is some(c) { return :unprintable(value.field, c) }
   }
 
   none
 }
 
-// A program that reads text in the wrong encoding puts U+FFFD in place of what it can't read.
-fn find_damaged(lines: [Line]) -> List<Text> {
+fn find_damaged(values: [Value]) -> List<Text> {
   claim every name: Text {
-    result.has(name) == any line in lines {
-      any span in line.spans {
-        span.source == :field(name) and span.text.contains("\u{fffd}")
-      }
-    }
+    result.has(name)
+      == any value in values { value.field == name and characters.is_damaged(value.text) }
   }
 
-  var names = List<Text>()
-  for line in lines {
-    for span in line.spans {
-      if span.source is :field(name) and span.text.contains("\u{fffd}") { names.push_unique(name) }
-    }
+  var fields = List<Text>()
+  for value in values {
+    if characters.is_damaged(value.text) { fields.push_unique(value.field) }
   }
 
-  names
+  fields
 }

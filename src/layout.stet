@@ -68,8 +68,6 @@ pub proof fn text_of_spans(spans: [Span]) {
 
 pub fn Line.width(self) -> Int { characters.width(@text()) }
 
-pub fn Line.has_value(self) -> Bool { @spans.any(span => span.source is :field(_)) }
-
 pub fn Line.prints(self, field: Str) -> Bool {
   @spans.any(span => span.source is :field(name) and name == field)
 }
