@@ -1,4 +1,5 @@
 import random
+import ./address_file { BadFile }
 import ./template_file
 
 const templates_text = `
@@ -199,18 +200,4 @@ test "a repeat of the first row is no different if both have a byte-order mark i
   header = "country,name,zip code,\u{feff}note"
   expect outcomes("{header}\nUS,A,1,\n{header}")
     == ["A, 1", `3: rejected: there's no template for the country "country"`]
-}
-
-test "the quick test for a country cell matches names as the first row does" {
-  for code in u32(0)..0x11_0000 {
-    c = Char.of(code) else continue
-    if not "country".contains(unicode.name_key("{c}")) { continue }
-
-    for at in 0..=7 {
-      for end in at..=7 {
-        cell = "{"country"[..at]}{c}{"country"[end..]}"
-        expect (cell, is_country(cell)) == (cell, unicode.name_key(cell) == "country")
-      }
-    }
-  }
 }

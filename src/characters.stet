@@ -1,4 +1,5 @@
 // How text is measured, and what its characters count as.
+import printf
 import unicode
 
 // Returns the columns that `text` takes in a fixed-width font. An accent takes none, whether it's
@@ -117,6 +118,9 @@ pub fn describe_unprintable(c: Char) -> Text {
 
   "{name} can't be printed on a label"
 }
+
+// Puts text from a file in quotes, in a form that's safe to show in a message.
+pub fn quoted(text: Str) -> Text { "\"{printf.replace_control_chars(text)}\"" }
 
 expect width("Zürich") == 6
 expect width("Zu\u{308}rich") == 6
