@@ -80,43 +80,26 @@ fn add_section(edit templates: Templates, section: Section) {
 }
 
 fn Section.template(self) -> Template {
-  // No statement is lost or overruled, and lines and abbreviations keep their order.
-  claim if succeeds {
-    every entry in @entries {
-      keeps(entry.statement, result.max_width, result.max_lines, result.protected)
-    }
-  }
-
-  claim if succeeds { result.patterns == stated_patterns(@entries) }
-  claim if succeeds { are_stated_fallbacks(result.fallbacks, @entries) }
-  claim if succeeds { result.requirements == stated_requirements(@entries) }
-  claim if succeeds {
-    every name: Text {
-      result.break_before.has(name) == is_stated_break(name, @entries)
-    }
-  }
-
-  claim if succeeds {
-    every name: Text {
-      result.wrapped.has(name) == is_stated_wrapped(name, @entries)
-    }
-  }
-
-  // Only `protect` protects a field.
-  claim if succeeds {
-    every name in result.protected { is_stated_protected(name, @entries) }
-  }
+  // Each part of the template is just what its statements say, in their order. So none is lost or
+  // overruled, and each limit is stated once.
+  claim if succeeds { [result.max_width] == @entries.flat_map(width_in) }
+  claim if succeeds { [result.max_lines] == @entries.flat_map(line_limit_in) }
+  claim if succeeds { result.patterns == @entries.flat_map(pattern_in) }
+  claim if succeeds { result.break_before == @entries.flat_map(breaks_in) }
+  claim if succeeds { result.wrapped == @entries.flat_map(wrapped_in) }
+  claim if succeeds { result.protected == @entries.flat_map(protected_in) }
+  claim if succeeds { result.requirements == @entries.flat_map(requirements_in) }
+  claim if succeeds { result.fallbacks == @entries.flat_map(fallback_in) }
 
   var max_width: Limit? = none, max_lines: Limit? = none, patterns = List<Pattern>()
   var protected = List<Text>(), requirements = List<Requirement>(), fallbacks = List<Fallback>()
   var break_before = List<Text>(), wrapped = List<Text>()
   for at, entry in @entries {
-    invariant every done in @entries[..at] {
-      keeps(done.statement, max_width, max_lines, protected)
-    }
-
-    invariant patterns == stated_patterns(@entries[..at])
-    invariant are_stated_fallbacks(fallbacks, @entries[..at])
+    invariant @entries[..at].flat_map(width_in) == if max_width is some(set) { [set] } else { [] }
+    invariant @entries[..at].flat_map(line_limit_in)
+      == if max_lines is some(set) { [set] } else { [] }
+    invariant patterns == @entries[..at].flat_map(pattern_in)
+    invariant fallbacks == @entries[..at].flat_map(fallback_in)
 
     match entry.statement {
       :max_width(_) if max_width is not none => fail entry.fault("max-width is already set")
@@ -154,62 +137,6 @@ fn Section.template(self) -> Template {
   for entry in @entries { entry.check_field_names(template) }
 
   template
-}
-
-spec fn keeps(stated: Statement, max_width: Limit?, max_lines: Limit?, protected: [Text]) -> Bool {
-  match stated {
-    :max_width(limit) => max_width == limit
-    :max_lines(limit) => max_lines == limit
-    :protect(names) => every name in names { protected.has(unicode.name_key(name.text)) }
-    :country(_) | :line(_) | :require(_, _) | :abbreviate(_, _) => true
-    :break_before(_) | :wrap(_) => true
-  }
-}
-
-spec fn stated_patterns(entries: [Entry]) -> [Pattern] {
-  entries.filter_map(entry => if entry.statement is :line(line) { line } else { none })
-}
-
-spec fn are_stated_fallbacks(fallbacks: [Fallback], entries: [Entry]) -> Bool {
-  stated = entries.filter(entry => entry.statement is :abbreviate(_, _))
-  fallbacks.size == stated.size and every index, entry in stated {
-    entry.statement is :abbreviate(abbreviation, names)
-      and fallbacks[index].abbreviation == abbreviation
-      and fallbacks[index].fields == names.map(name => unicode.name_key(name.text))
-  }
-}
-
-spec fn stated_requirements(entries: [Entry]) -> [Requirement] {
-  entries.flat_map(entry => requirements_in(entry.statement))
-}
-
-spec fn requirements_in(stated: Statement) -> [Requirement] {
-  :require(names, condition) = stated else return []
-  names.map(name => Requirement {
-    field: unicode.name_key(name.text),
-    condition: if condition is some(word) { unicode.name_key(word.text) } else { none },
-  })
-}
-
-spec fn is_stated_break(field: Text, entries: [Entry]) -> Bool {
-  any entry in entries {
-    entry.statement is :break_before(names) and is_named(field, names)
-  }
-}
-
-spec fn is_stated_wrapped(field: Text, entries: [Entry]) -> Bool {
-  any entry in entries { entry.statement is :wrap(names) and is_named(field, names) }
-}
-
-spec fn is_named(field: Text, names: [Word]) -> Bool {
-  any name in names { unicode.name_key(name.text) == field }
-}
-
-spec fn is_stated_protected(field: Text, entries: [Entry]) -> Bool {
-  any entry in entries {
-    entry.statement is :protect(names)
-      and any name in names { unicode.name_key(name.text) == field }
-  }
 }
 
 fn keys(names: [Word]) -> List<Text> { names.map(name => unicode.name_key(name.text)) }
@@ -256,3 +183,45 @@ pub fn Faults.describe(self, file_name: Str, text: Str) -> Text {
 fn shown(source: Str) -> Text {
   printf.replace_control_chars(source.replace("\t", " ").trim_start())
 }
+
+// ## What each statement adds to its template
+
+spec fn width_in(entry: Entry) -> [Limit] {
+  if entry.statement is :max_width(limit) { [limit] } else { [] }
+}
+
+spec fn line_limit_in(entry: Entry) -> [Limit] {
+  if entry.statement is :max_lines(limit) { [limit] } else { [] }
+}
+
+spec fn pattern_in(entry: Entry) -> [Pattern] {
+  if entry.statement is :line(line) { [line] } else { [] }
+}
+
+spec fn breaks_in(entry: Entry) -> [Text] {
+  if entry.statement is :break_before(names) { fields_named(names) } else { [] }
+}
+
+spec fn wrapped_in(entry: Entry) -> [Text] {
+  if entry.statement is :wrap(names) { fields_named(names) } else { [] }
+}
+
+spec fn protected_in(entry: Entry) -> [Text] {
+  if entry.statement is :protect(names) { fields_named(names) } else { [] }
+}
+
+spec fn requirements_in(entry: Entry) -> [Requirement] {
+  :require(names, condition) = entry.statement else return []
+  names.map(name => Requirement {
+    field: unicode.name_key(name.text),
+    condition: if condition is some(word) { unicode.name_key(word.text) } else { none },
+  })
+}
+
+spec fn fallback_in(entry: Entry) -> [Fallback] {
+  :abbreviate(abbreviation, names) = entry.statement else return []
+  [Fallback { abbreviation, fields: fields_named(names) }]
+}
+
+// This is kept apart from `keys`, so that one slip can't change both.
+spec fn fields_named(names: [Word]) -> [Text] { names.map(name => unicode.name_key(name.text)) }
