@@ -1,36 +1,21 @@
 #!/bin/sh
 # Tests the output and exit codes of the built program, $PROGRAM. It runs in an empty folder.
 set -eu
-
-# Runs a command, saves what it prints in the files out and err, and checks its exit code.
-expect_exit() {
-  expected_code=$1
-  shift
-  code=0
-  "$@" > out 2> err || code=$?
-  if [ "$code" != "$expected_code" ]; then
-    echo "$*: expected exit code $expected_code, but got $code: $(cat err)"
-    exit 1
-  fi
-}
-
-expect_text() {
-  grep -qF -- "$2" "$1" || { echo "expected '$2' in $1, but got: $(cat "$1")"; exit 1; }
-}
+. "$(dirname "$0")/helpers.sh"
 
 printf 'country US\nmax-width 12\nmax-lines 2\nline {name}\nline {city}, {zip}\n' > templates
 printf 'country,name,city,zip\nUS,Zoë,,97301\n' > addresses
 printf 'Zoë\n97301\n' > expected
 expect_exit 0 "$PROGRAM" print templates addresses
-diff expected out
+expect_output expected
 
 echo 'US,Al,Springfield,62704' >> addresses
 expect_exit 1 "$PROGRAM" print templates - < addresses
-diff expected out
-expect_text err 'line 2 is 18 columns wide'
+expect_output expected
+expect_line err 'line 2 is 18 columns wide'
 
 expect_exit 2 "$PROGRAM" check missing
-expect_text err 'no such file or folder'
+expect_line err 'no such file or folder'
 
 expect_exit 0 "$PROGRAM" --help
-expect_text out usage
+expect_line out usage
