@@ -47,7 +47,6 @@ These are the ones that neither SPEC.md nor README.md gives.
 ### Rejections
 - An address is rejected if its country is missing or has no template, if its row has the wrong
   number of cells, or if its label would have no field on it.
-- An address is rejected if a printed value holds a line break, a tab or another control character.
 - A field that has to be on the label and isn't gets a reason for each different rule that needs it.
   These come first. Each damaged field then gets one reason, and any others, such as what overflowed,
   come last.

@@ -1,90 +1,70 @@
 # labels
 
-Lays out postal addresses as labels. You write a template for each country, and it tidies up around
-missing fields, and abbreviates and breaks lines until each label fits. An address that still won't
-fit is rejected with the reason, and never clipped. No postal rules are built in.
+This command turns a list of postal addresses into labels. It's for mailroom staff who send to many
+countries. No postal rules are built in, so you write a short template for each country. The command
+tidies up around missing fields, and abbreviates and breaks lines until each label fits. An address
+that still won't fit is rejected with the reason, and is never clipped.
 
-Build it with `stet build`, which writes tmp/main. Then:
+## A first example
+Save this template as us.labels:
 
-    tmp/main check examples/world.labels
+    country US
+      max-width 22
+      max-lines 3
+      line {name}
+      line {street}[, Apt {unit}]
+      line {city}, {region} {postcode}
+      protect name, postcode
+      abbreviate Boulevard to Blvd
+
+Save these addresses as list.csv:
+
+    country,name,street,unit,city,region,postcode
+    US,Ann Lee,5 Elm St,2B,Salem,OR,97301
+    US,Bo Li,1200 Lakeshore Boulevard,,Chicago,,60610
+    US,Cy Orr,9 Main St,,Rancho Santa Margarita,CA,92688
+
+Build the program, which writes tmp/main, and print the labels:
+
+    stet build
+    tmp/main print us.labels list.csv
+
+This is all that `print` writes:
+
+    Ann Lee
+    5 Elm St, Apt 2B
+    Salem, OR 97301
+
+    Bo Li
+    1200 Lakeshore Blvd
+    Chicago, 60610
+    list.csv:4: rejected: line 3 is 32 columns wide after trying every abbreviation, and US allows 22 ({city} takes 22, {region} takes 2, {postcode} takes 5 and is protected)
+        Rancho Santa Margarita, CA 92688
+                              ^^^^^^^^^^
+    2 labels printed, 1 address rejected
+
+Bo has no unit, so `, Apt` is left out, and the street is abbreviated because it didn't fit. Cy's last
+line can't be made to fit, so that address gets no label.
+
+## Running it
+| Command | What it does |
+|-|-|
+| `tmp/main print TEMPLATES ADDRESSES` | Prints a label for each address. |
+| `tmp/main check TEMPLATES` | Reports the faults in a file of templates. |
+
+Labels go to standard output, with a blank line between them. Rejections go to standard error, each
+with its line of the address file and the reason. Nothing is printed until the whole file has been read.
+
+| Exit code | Meaning |
+|-|-|
+| 0 | Every address was printed. |
+| 1 | At least one address was rejected, and the others were printed. |
+| 2 | A file or the command line is faulty. This stops the run, and no label is printed. |
+| 3 | The output couldn't be written. |
+
+There are larger samples, for the US, Germany and Japan, which the rest of this page refers to:
+
     tmp/main print examples/world.labels examples/addresses.csv
-
-Labels go to standard output, with a blank line between them:
-
-    Ann North
-    1200 North Lakeshore Blvd
-    Chicago, IL 60610
-
-    Smith, Jones & Co.
-    5 Elm Street, Apt 2B
-    Salem, 97301
-    …
-
-Rejections go to standard error, with the line of the address file and the reason:
-
-    examples/addresses.csv:7: rejected: the label has 5 lines, and US allows 4
-        Cy Orr
-        Lakeside Regional Medical
-        Center
-        5 Elm Street
-        --- no room below here ---
-        Salem, OR 97301
-    examples/addresses.csv:8: rejected: line 1 is too wide wherever it's broken after trying every abbreviation, and DE allows 24
-      this stretch is 28 columns wide ({company} takes 28)
-        Rechtsschutzversicherungs-AG
-                                ^^^^
-    5 labels printed, 2 addresses rejected
-
-The exit code is 0 if every address was printed, 1 if any was rejected, 2 if a file or the command
-line is faulty (then no label is printed), and 3 if the output couldn't be written.
-
-## Addresses
-The addresses are a CSV file in UTF-8, or `-` for standard input. Cells are separated by commas,
-semicolons or tabs. The first row names the columns, and the `country` column chooses each row's
-template. An empty cell is a missing field. A field with no column stops the run, if any address uses
-a template that prints it. Names of fields and countries match whatever their case.
-
-- A column that a row's template doesn't print is ignored, with no warning, even if it has a value and
-  another country's template prints it.
-- A file that's cut short in its last cell can't be told from a whole one, so a postcode that has lost
-  its end is printed that way.
-- An unquoted cell with a quote in it stops the run. Write `tube 12"` as `"tube 12"""`.
-
-Invisible marks in pasted text aren't removed. A mark of direction, which is common in Hebrew and
-Arabic, rejects the address if it's in a value that would be printed.
-
-A list that once went through the wrong encoding may have U+FFFD in place of its accented letters. That
-rejects the address too, as damaged text, if it's in a value that would be printed. Other garbling,
-such as `KÃ¶ln` or `K?ln`, isn't noticed.
-
-### Stray quotes
-A cell in quotes may run over several lines, so two stray quotes, such as ditto marks, would make one
-cell of all the addresses between them. The run stops if two or more lines of one row each hold enough
-separators for a whole row. That's one fewer than the columns, counting those inside quotes.
-
-    list.csv:3: lines 3 to 4 are read as one row, but look like several. Look for a stray quote
-
-- Lines with fewer separators can still be swallowed unnoticed, as when their empty last cells were
-  left off. The first row isn't checked, so two stray quotes that begin there can swallow addresses too.
-- A real cell of several lines stops the run if it gives two lines that many separators. Put it on one
-  line. In a file with one column, that goes for any cell of several lines.
-
-### Joined lists
-A later row is a row of names if one of its cells is `country` and another is the name of another of
-the first row's columns. Names match as they do in the first row, and a byte-order mark before them is
-ignored. If its names, their order or their number differ from the first row's, the run stops, since
-the values below it would land in the wrong fields. An exact repeat is rejected as an address would be,
-and the rest is printed.
-
-    list.csv:3: this row names columns, and the columns differ from the first row's
-
-- A second list isn't noticed if it has no row of names, no `country` column, or no other name in
-  common with the first. Nor is it if `country` is run into the first list's last cell, for want of a
-  line break. Its rows are then read by the first list's columns.
-- A second list with another separator isn't noticed either, but its rows are rejected for having the
-  wrong number of cells, or stop the run if they have quotes.
-- An address that has `Country` in one cell and a column's name, such as `Street`, in another is taken
-  for a row of names.
 
 ## Templates
 One file holds all the templates, with one statement on each line. Indenting is optional, and a
@@ -246,88 +226,141 @@ Each line of the template is fitted by itself:
    one whose first break comes latest, then its second, and so on.
 
 Abbreviations are matched in the unbroken value, and `wrap` works on the result. If no breaking fits,
-the reason shows each stretch that's too wide and can't be broken.
+the reason shows each stretch that's too wide and can't be broken. The samples have an address that
+takes too many lines once it's broken, and one that no breaking can fit:
+
+    examples/addresses.csv:7: rejected: the label has 5 lines, and US allows 4
+        Cy Orr
+        Lakeside Regional Medical
+        Center
+        5 Elm Street
+        --- no room below here ---
+        Salem, OR 97301
+    examples/addresses.csv:8: rejected: line 1 is too wide wherever it's broken after trying every abbreviation, and DE allows 24
+      this stretch is 28 columns wide ({company} takes 28)
+        Rechtsschutzversicherungs-AG
+                                ^^^^
 
 ### Width
 Width is counted in the columns of a fixed-width font. An accented letter takes one, whether it's
 stored as one character or two, and a Chinese, Japanese or Korean character takes two. A soft hyphen
 takes one.
 
-## What's proved, and what's tested
-The proofs start from the parsed statements of a template and the text of the address file, and end
-at the text that's written to standard output. They're about runs that finish.
+## Addresses
+The addresses are a CSV file in UTF-8, or `-` for standard input. Cells are separated by commas,
+semicolons or tabs. The first row names the columns, and the `country` column chooses each row's
+template. An empty cell is a missing field. A field with no column stops the run, if any address uses
+a template that prints it. Names of fields and countries match whatever their case.
 
-**A file**
-- Each row that isn't blank gets one outcome, in order. It's printed if its country's template makes
-  a label for it, and otherwise it's rejected with at least one reason.
-- No label is printed from a file in which a row after the first has two lines that each hold enough
-  separators for a whole row, or from one whose rows of names disagree. (Each row is checked for both,
-  and the proof is that none gets past the checks.)
-- The output is exactly the labels' lines, with an empty line between labels. None is written until
-  the whole file has been read. A run that gets through exits with 0 exactly if nothing was rejected.
-- Each value is the trimmed cell from its own column, and no address is printed if its template has a
-  field with no column.
-- A template keeps its limits, protected fields and requirements, and its lines and abbreviations in
-  their order. It marks just the fields that `protect`, `wrap` and `break before` name.
+- A column that a row's template doesn't print is ignored, with no warning, even if it has a value and
+  another country's template prints it.
+- A file that's cut short in its last cell can't be told from a whole one, so a postcode that has lost
+  its end is printed that way.
+- An unquoted cell with a quote in it stops the run. Write `tube 12"` as `"tube 12"""`.
 
-**A label**
-- It's within the template's width and number of lines, and has no control character, line break or
-  mark of direction inside a line. (Each address is checked for these, and the proof is that no label
-  gets past the checks.)
-- It has each field that its template requires of that address, and each value that the address has
-  for a protected field. (Each address is checked for these too.)
-- It prints no field whose value holds U+FFFD. (Each address is checked for this too.)
-- It's the label that the template would make without its requirements.
-- If the template would make a label without `wrap` and `break before`, it makes that one with them.
-- Once a row has its template, it's rejected only if it still overflows after fitting, has an
-  unprintable character or U+FFFD in a field that would be printed, has no field to print, or would
-  lack a required field or a protected value. Whatever else is wrong, the rejection holds every damaged
-  field that would be printed, and every field that it would lack, with why that's needed.
-- Before any breaking, its lines are the template's, in order, less those that have fields and print
-  none. Each has the fields and fixed text of its complete groups, in order, and nothing from the
-  others.
-- Two things on a line have a separator between them exactly if the pattern has one there, outside
-  the groups that were left out, and it's one of those. Tidying changes nothing else.
-- Every line shows something. On a line with fields, each of the template's separators stands between
-  two things that show. (That capitals still show, and have no control character, is checked each time
-  they're made.)
-- Wherever a protected field is printed, it holds exactly the address's value, even on a `caps-line`.
-- On a `caps-line`, the fixed text and the other values are replaced by their capitals, after the
-  abbreviations and before the line is measured or broken. That changes nothing else, and no other
-  line gets it.
-- Each line gets the template's abbreviations in order, and none once it fits on the number of lines
-  that it's printed on. Each is applied to the fields that it's for. It puts the short form, as written
-  or in capitals, in place of each match, less its last full stop if the value has one next. It keeps
-  the rest of the value byte for byte.
+### Unprintable and damaged text
+Invisible marks in pasted text aren't removed. A mark of direction, which is common in Hebrew and
+Arabic, rejects the address if it's in a value that would be printed. So does a line break, a tab or any
+other control character.
 
-**A broken line**
-- It breaks only where its template allows. It loses nothing but the separator or the spaces at each
-  break, keeps everything in order, and never splits a protected value.
-- When a value is wrapped, it may break at just the runs of spaces that have something visible on both
-  sides, within that value.
-- It takes the fewest lines that any allowed breaks need, at any stage of its abbreviations, and gets
-  no needless abbreviation. So an address is rejected for overflow only if no allowed breaks would make
-  it fit. The proof of this takes three things for granted, which are only tested:
-  - Wrapping is tried on every field that `wrap` names.
-  - A part of a line that fits is never taken to be too wide.
-  - What follows a separator is never wider than its whole line.
+A list that once went through the wrong encoding may have U+FFFD in place of its accented letters. That
+rejects the address too, as damaged text, if it's in a value that would be printed. Other garbling,
+such as `KÃ¶ln` or `K?ln`, isn't noticed.
 
-**Only tested**
-- Parsing the statements and patterns, dividing them among the countries, and a template's faults.
+### Stray quotes
+A cell in quotes may run over several lines, so two stray quotes, such as ditto marks, would make one
+cell of all the addresses between them. The run stops if two or more lines of one row each hold enough
+separators for a whole row. That's one fewer than the columns, counting those inside quotes.
+
+    list.csv:3: lines 3 to 4 are read as one row, but look like several. Look for a stray quote
+
+- Lines with fewer separators can still be swallowed unnoticed, as when their empty last cells were
+  left off. The first row isn't checked, so two stray quotes that begin there can swallow addresses too.
+- A real cell of several lines stops the run if it gives two lines that many separators. Put it on one
+  line. In a file with one column, that goes for any cell of several lines.
+
+### Joined lists
+A later row is a row of names if one of its cells is `country` and another is the name of another of
+the first row's columns. Names match as they do in the first row, and a byte-order mark before them is
+ignored. If its names, their order or their number differ from the first row's, the run stops, since
+the values below it would land in the wrong fields. An exact repeat is rejected as an address would be,
+and the rest is printed.
+
+    list.csv:3: this row names columns, and the columns differ from the first row's
+
+- A second list isn't noticed if it has no row of names, no `country` column, or no other name in
+  common with the first. Nor is it if `country` is run into the first list's last cell, for want of a
+  line break. Its rows are then read by the first list's columns.
+- A second list with another separator isn't noticed either, but its rows are rejected for having the
+  wrong number of cells, or stop the run if they have quotes.
+- An address that has `Country` in one cell and a column's name, such as `Street`, in another is taken
+  for a row of names.
+
+## What's proved, and what's only tested
+A rule that's proved holds for every template and every list of addresses. One that's only tested has
+been tried on many cases. The proofs begin with a template's statements, once they've been parsed, and
+the text of the address file. They end at the text on standard output, and cover runs that finish.
+
+### Checked on every run
+The program checks each row or address for these, and it's proved that no label gets past the checks.
+- No label is too wide or too long, or has a control character or a mark of direction inside a line.
+- A label has each field that's required of its address, and each value of a protected field.
+- No field is printed if its value holds U+FFFD.
+- No label is printed from a file whose rows of names disagree, or in which a row after the first has
+  two lines that could each be a whole row. None is printed if its template has a field with no column.
+
+### Proved
+- **No address is lost.** Each row that isn't blank gets one outcome, in order. It gets the label that
+  its country's template makes, or else at least one reason. Each value is the trimmed cell from its
+  own column.
+- **The output is just the labels,** with an empty line between them, once the whole file has been
+  read. A run that gets through exits with 0 exactly if nothing was rejected.
+- **No statement is lost.** A template has just the limits, lines, abbreviations, requirements and
+  marked fields that its statements give, in their order.
+- **A label follows its template.** It has the template's lines in order, less those that print none of
+  their fields. Each has the fields and fixed text of its complete groups, in order, and no others.
+- **Tidying drops only separators.** Two things have a separator between them exactly if the pattern
+  has one there, outside the groups that were left out, and it's one of those. Every line shows
+  something, and on a line with fields, each separator stands between two things that show.
+- **A protected value is printed exactly as it was given,** and is never split.
+- **Abbreviations come in order,** each in its own fields, and stop once the line fits on the number of
+  lines that it's printed on. Each puts its short form in place of each match, as described above, and
+  keeps the rest of the value byte for byte.
+- **Only a `caps-line` gets capitals,** after its abbreviations and before it's measured or broken. That
+  the capitals show, and have no control character, is checked each time they're made.
+- **A line breaks only where its template allows.** It keeps everything in order, and loses only the
+  separator or the spaces at each break. A wrapped value may break at just the runs of spaces that have
+  something visible on both sides.
+- **A broken line takes the fewest lines that it can,** at any stage of its abbreviations. So an address
+  is rejected for overflow only if no allowed breaks would make it fit.
+- **`require` only rejects, and breaking only rescues.** A label is the one that its template would make
+  without `require`. One that would be made without `wrap` and `break before` is made with them.
+- **No address is rejected without cause.** Once a row has its template, it's rejected only if it
+  overflows, has no field to print, would print an unprintable character or U+FFFD, or would lack a
+  required field or a protected value. Every damaged or lacking field is named, whatever else is wrong.
+
+### Taken for granted by the proofs
+The proofs take these from the program's own code, so they're only tested.
+- The width of text is measured correctly.
+- Unicode's capitals change nothing but case. This is tried on every character.
+- Rows of names are recognized and compared correctly.
+- Abbreviations match the right text. That covers where a word or an accented letter ends, which
+  letters count as the same, what `*` allows, and when a match gets capitals.
+- The place where a group begins, and so where `break before` may break, is found correctly.
+- The proof of the fewest lines needs three more things. Wrapping is tried on every field that `wrap`
+  names, a part of a line that fits is never taken to be too wide, and what follows a separator is never
+  wider than its whole line.
+
+### Only tested
+- Parsing the templates, dividing their statements among the countries, and finding their faults.
 - Reading the command line and the files, and choosing between commas, semicolons and tabs.
-- Telling which rows are rows of names, and whether they differ. The claim shares this with the code.
 - That a run is stopped for a faulty file and only for one, and prints nothing besides its labels.
-- Measuring width. The claims use the same function as the code.
-- That Unicode's capitals change nothing but case, which is tried on every character.
-- Where a word or a letter with its accents ends, which letters count as the same, what `*` allows,
-  and when a match gets capitals. The claims share these with the code too.
 - Which separator stays where several meet, and that a missing group never runs together two things
   that the pattern keeps apart.
-- Which way a line is broken, of those with the fewest lines, and finding where a group begins, which
-  the claims share with the code.
+- Which way a line is broken, of those with the fewest lines.
 - The words and line numbers of the messages, which stretches they show, and which missing fields they
   blame for a group.
 
-Labels, reasons and whole files are compared with a separate, plain model on thousands of cases, and
-the built program is run on 100,000 addresses and on a wrapped value of 10,000 words, with and
-without capitals.
+The tests compare labels, reasons and whole files with a separate, plain model on thousands of cases.
+They also run the built program on 100,000 addresses and on a wrapped value of 10,000 words, with and
+without capitals. `stet prove` checks the proofs, and `stet test --scripts` runs the tests.

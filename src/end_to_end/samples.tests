@@ -1,4 +1,4 @@
-// The sample templates and addresses in examples/.
+// The first example in README.md, and the sample templates and addresses in examples/.
 import server/scenarios { CommandResult, run_command, write_file }
 import ../main { with_tool }
 import ../template_file
@@ -10,6 +10,42 @@ const header = "country,name,company,region,postcode,city,street,number,unit\n"
 // Every sample's country, so that one that's added later is tried too.
 fn sample_countries() -> List<Text> {
   template_file.parse(world.utf8() else panic("the samples are UTF-8")).keys()
+}
+
+test "README.md's first example runs as it's shown" with scenarios {
+  template = `
+    country US
+      max-width 22
+      max-lines 3
+      line {name}
+      line {street}[, Apt {unit}]
+      line {city}, {region} {postcode}
+      protect name, postcode
+      abbreviate Boulevard to Blvd
+    `
+
+  addresses = """
+    country,name,street,unit,city,region,postcode
+    US,Ann Lee,5 Elm St,2B,Salem,OR,97301
+    US,Bo Li,1200 Lakeshore Boulevard,,Chicago,,60610
+    US,Cy Orr,9 Main St,,Rancho Santa Margarita,CA,92688
+    """
+
+  with_tool(() => {
+    write_file("us.labels", template)
+    write_file("list.csv", addresses)
+    ran = run_command("print us.labels list.csv")
+    expect ran.exit_code == 1
+    expect ran.stdout
+      == "Ann Lee\n5 Elm St, Apt 2B\nSalem, OR 97301\n\nBo Li\n1200 Lakeshore Blvd\nChicago, 60610\n"
+    expect ran.stderr.lines() == [
+      "list.csv:4: rejected: line 3 is 32 columns wide after trying every abbreviation, and US"
+        + ` allows 22 ({city} takes 22, {region} takes 2, {postcode} takes 5 and is protected)`,
+      "    Rancho Santa Margarita, CA 92688",
+      "                          ^^^^^^^^^^",
+      "2 labels printed, 1 address rejected",
+    ]
+  })
 }
 
 test "the sample addresses are printed, but for two that don't fit" with scenarios {
