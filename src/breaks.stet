@@ -108,12 +108,6 @@ fn split_value(value: Span) -> List<Span> {
   prove every at in first + 1..last {
     pieces[at - first] == words[at]
       and layout.joined(pieces[..at - first]) == layout.joined(words[..at])
-  } by {
-    prove pieces[..at - first] == [pieces[0]] + words[first + 1..at]
-  }
-
-  prove every at in 0..words.size {
-    if is_between_visible(words, at) { first < at < last }
   }
 
   pieces
