@@ -326,8 +326,9 @@ The program checks each row or address for these, and it's proved that no label 
 - **Abbreviations come in order,** each in its own fields, and stop once the line fits on the number of
   lines that it's printed on. Each puts its short form in place of each match, as described above, and
   keeps the rest of the value byte for byte.
-- **Only a `caps-line` gets capitals,** after its abbreviations and before it's measured or broken. That
-  the capitals show, and have no control character, is checked each time they're made.
+- **Only a `caps-line` gets capitals.** They replace its fixed text and unprotected values, after the
+  abbreviations and before it's measured or broken, and nothing else changes. That they show, and have
+  no control character, is checked each time they're made.
 - **A line breaks only where its template allows.** It keeps everything in order, and loses only the
   separator or the spaces at each break. A wrapped value may break at just the runs of spaces that have
   something visible on both sides.
